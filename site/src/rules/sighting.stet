@@ -1,0 +1,78 @@
+// What the observer saw, and what that says about the star's brightness.
+import json { Json }
+import ./chart { Letter, Star }
+import ./magnitude { Magnitude, Steps, interpolate }
+
+// The neighbors are kept as they were written down, even if the chart says that they're the wrong
+// way round, since that's a mistake for the observer to settle.
+pub data Comparison { brighter: Letter, steps: Steps, fainter: Letter } where brighter != fainter
+
+pub type Sighting = between(Comparison) | fainter_than(Letter)
+pub Sighting is Json
+
+// A limit has a case of its own, so that no code can take it for an estimate.
+pub type Reading = estimate(Magnitude) | limit(Magnitude)
+
+pub fn Comparison.uses(self, letter: Letter) -> Bool { @brighter == letter or @fainter == letter }
+
+pub fn Comparison.with_steps_swapped(self) -> Comparison {
+  Comparison { ..self, steps: @steps.swapped() }
+}
+
+pub fn Comparison.with_neighbors_swapped(self) -> Comparison {
+  Comparison { brighter: @fainter, steps: @steps, fainter: @brighter }
+}
+
+// The comparison as it reads from right to left.
+pub fn Comparison.mirrored(self) -> Comparison { @with_neighbors_swapped().with_steps_swapped() }
+
+// Gives none if the scale is reversed, so that the "brighter" neighbor is really the fainter.
+pub fn Comparison.estimate(self, star: Star) -> Magnitude? {
+  spec brighter = star.magnitude_of(@brighter)
+  spec fainter = star.magnitude_of(@fainter)
+  claim (result is none) == (brighter > fainter)
+  claim if result is some(estimate) { brighter <= estimate <= fainter }
+
+  (from, to) = (star.magnitude_of(@brighter), star.magnitude_of(@fainter))
+  if from < to { interpolate(from, to, @steps) } else { none }
+}
+
+pub fn Sighting.reading(self, star: Star) -> Reading? {
+  claim match self {
+    :fainter_than(letter) => result == some(Reading.limit(star.magnitude_of(letter)))
+    :between(comparison) => match result {
+      some(:estimate(estimate)) => comparison.estimate(star) == estimate
+      some(:limit(_)) => false
+      none => comparison.estimate(star) is none
+    }
+  }
+
+  match self {
+    :between(comparison) => Reading.estimate(try comparison.estimate(star))
+    :fainter_than(letter) => Reading.limit(star.magnitude_of(letter))
+  }
+}
+
+pub fn Sighting.comparison(self) -> Comparison? {
+  if self is :between(comparison) { comparison } else { none }
+}
+
+// The shorthand of an observer's notebook: "B(3)V(2)D", or "<E" for a star that wasn't seen.
+pub fn Sighting.notation(self) -> Text {
+  match self {
+    :between(comparison) => comparison.notation()
+    :fainter_than(letter) => "<{letter.label}"
+  }
+}
+
+pub fn Comparison.notation(self) -> Text {
+  "{@brighter.label}({@steps.from_brighter})V({@steps.from_fainter}){@fainter.label}"
+}
+
+pub fn Reading.estimate_or_none(self) -> Magnitude? {
+  if self is :estimate(estimate) { estimate } else { none }
+}
+
+pub fn Reading.limit_or_none(self) -> Magnitude? {
+  if self is :limit(limit) { limit } else { none }
+}
