@@ -1,0 +1,140 @@
+// Local times, and the continuous count of days that astronomers use in their place.
+//
+// A night is named by its evening, and runs from that day's noon to the next. So the observer
+// types only the time, and there's no date to forget to change at midnight.
+import time
+
+pub const minutes_a_day = 1440
+pub const noon = 720
+
+// What the observer's clock showed, in minutes since 00:00.
+pub type ClockTime = Int where 0 <= it < minutes_a_day
+
+// How many minutes that clock is ahead of Universal Time.
+pub type Offset = Int where -12 * 60 <= it <= 14 * 60
+
+pub type Evening = time.Date where 1900 <= it.year <= 2999, "must be from 1900 to 2999"
+
+// Minutes since the start of 1970, in Universal Time.
+pub type Instant = Int where -2_000_000_000 <= it <= 2_000_000_000
+
+pub type JulianDate = Decimal(4)
+
+// Julian dates count from a noon in 4713 BC, and 1970 began half way through day 2,440,587.
+const start_of_1970: JulianDate = 2_440_587.5
+
+// Minutes since the evening's own 00:00, so that 01:30 is 25.5 hours.
+pub fn minute_of_night(clock: ClockTime) -> Int {
+  claim noon <= result < noon + minutes_a_day and result % minutes_a_day == clock
+
+  if clock < noon { clock + minutes_a_day } else { clock }
+}
+
+pub fn instant_of(evening: Evening, clock: ClockTime, offset: Offset) -> Instant {
+  Int(evening.day_number()) * minutes_a_day + minute_of_night(clock) - offset
+}
+
+// Four decimals are about nine seconds, so each minute gets a date of its own.
+pub fn julian_date(instant: Instant) -> JulianDate {
+  spec error = (result - start_of_1970).units * minutes_a_day - instant * 10_000
+  claim -minutes_a_day <= 2 * error <= minutes_a_day
+
+  start_of_1970 + JulianDate.units((instant * 10_000 + minutes_a_day / 2).floor_div(minutes_a_day))
+}
+
+// Whichever minute the night starts at, and however long after it the second look comes.
+pub proof fn later_looks_get_later_dates(
+  evening: Evening,
+  offset: Offset,
+  first: ClockTime,
+  minutes_later: Int,
+) {
+  require minutes_later > 0
+  require (first + noon) % minutes_a_day + minutes_later < minutes_a_day
+
+  spec before = instant_of(evening, first, offset)
+  spec after = instant_of(evening, (first + minutes_later) % minutes_a_day, offset)
+  claim after - before == minutes_later
+  claim julian_date(before) < julian_date(after)
+}
+
+pub fn instant_at(moment: Moment) -> Instant {
+  Instant.of(moment.ms().floor_div(60_000))
+    else panic("this device's clock is thousands of years out")
+}
+
+pub fn moment_of(instant: Instant) -> Moment { Moment.from_ms(instant * 60_000) }
+
+// The evening to offer someone who sits down to type at this instant. Until dusk, it's yesterday's.
+pub fn latest_evening(now: Instant, offset: Offset) -> Evening {
+  dusk = 17 * 60
+  day = time.date(moment_of(now + offset - dusk))
+  Evening.of(day) else panic("this device's clock is centuries out")
+}
+
+pub fn morning_after(evening: Evening) -> time.Date {
+  evening.plus_days(1) else panic("an evening is never in the year 9999")
+}
+
+// From 07:00 until 16:00, a time is more likely to be a twelve-hour clock's than a real one.
+pub fn is_daytime(clock: ClockTime) -> Bool { 7 * 60 <= clock < 16 * 60 }
+
+pub fn twelve_hours_from(clock: ClockTime) -> ClockTime { (clock + noon) % minutes_a_day }
+
+// Reads "23:40", "23.40", "2340", "0:15" or "11:40 pm".
+pub fn parse_time(typed: Str) -> ClockTime? {
+  text = typed.lower_ascii().replace(" ", "").replace(".", ":")
+  if text.strip_suffix("am") is some(digits) { return on_twelve_hour_clock(digits) }
+  if text.strip_suffix("pm") is some(digits) {
+    return twelve_hours_from(try on_twelve_hour_clock(digits))
+  }
+
+  (hour, minute) = try hour_and_minute(text)
+  if hour < 24 { hour * 60 + minute } else { none }
+}
+
+fn on_twelve_hour_clock(digits: Str) -> ClockTime? {
+  (hour, minute) = try hour_and_minute(digits)
+  if 1 <= hour <= 12 { hour % 12 * 60 + minute } else { none }
+}
+
+fn hour_and_minute(text: Str) -> (Int, Int)? {
+  (before, after) = text.cut(':')
+  if after is some(minutes) and minutes.size != 2 { return none }
+  digits = before + (after else "")
+  if digits.size is not 3..=4 { return none }
+
+  number = try digits.parse_digits(10)
+  if number % 100 < 60 { (number / 100, number % 100) } else { none }
+}
+
+// Writes any count of minutes as a clock would show it.
+pub fn time_text(minutes: Int) -> Text {
+  clock = minutes.floor_mod(minutes_a_day)
+  "{(clock / 60).zero_pad(2)}:{(clock % 60).zero_pad(2)}"
+}
+
+// Such as "2026-12-11 22:40".
+pub fn universal_text(instant: Instant) -> Text {
+  "{time.date(moment_of(instant))} {time_text(instant)}"
+}
+
+// Such as "UTC+1" or "UTC-3:30".
+pub fn offset_text(offset: Offset) -> Text {
+  if offset == 0 { return "UTC" }
+  sign = if offset < 0 { "-" } else { "+" }
+  (hours, minutes) = (offset.abs() / 60, offset.abs() % 60)
+  if minutes == 0 { "UTC{sign}{hours}" } else { "UTC{sign}{hours}:{minutes.zero_pad(2)}" }
+}
+
+// Such as "11–12 December 2026". The month is in words, so it can't be taken for the day.
+pub fn night_text(evening: Evening) -> Text {
+  morning = morning_after(evening)
+  if morning.year != evening.year { return "{date_text(evening)} – {date_text(morning)}" }
+  if morning.month == evening.month { return "{evening.day}–{date_text(morning)}" }
+  "{evening.day} {time.month_names[evening.month - 1]} – {date_text(morning)}"
+}
+
+fn date_text(date: time.Date) -> Text {
+  "{date.day} {time.month_names[date.month - 1]} {date.year}"
+}
