@@ -12,6 +12,15 @@ pub type StepCount = Int where 0 <= it <= max_steps
 pub data Steps { from_brighter: StepCount, from_fainter: StepCount }
   where 1 <= from_brighter + from_fainter <= max_steps
 
+pub fn steps_of(from_brighter: Int, from_fainter: Int) -> Steps? {
+  (first, second) = (try StepCount.of(from_brighter), try StepCount.of(from_fainter))
+  if 1 <= first + second <= max_steps {
+    Steps { from_brighter: first, from_fainter: second }
+  } else {
+    none
+  }
+}
+
 pub fn Steps.total(self) -> Int { @from_brighter + @from_fainter }
 
 pub fn Steps.swapped(self) -> Steps {

@@ -1,0 +1,23 @@
+import time
+import ./clock { Evening }
+import ./night { Night }
+import ./notebook
+
+pub fn evening(text: Str) -> Evening { time.Date.parse(text) else panic("that isn't a date") }
+
+// Noon on the day after the usual night, when all of that night is in the past.
+pub fn next_noon() -> clock.Instant { clock.instant_of(evening("2026-12-12"), clock.noon, 0) }
+
+// A night on Universal Time. Its entries' ids count from 1.
+pub fn night_of(
+  lines: [Str],
+  on: Str = "2026-12-11",
+  typed_at: clock.Instant = next_noon(),
+) -> Night {
+  var night = Night(evening(on), 0)
+  for line in lines {
+    night.add(notebook.parse_line(line) catch _ { panic("that line can't be read") }, typed_at)
+  }
+
+  night
+}

@@ -1,0 +1,72 @@
+// One night's log, as the observer typed it.
+import json { Json }
+import ./chart { Star }
+import ./clock { ClockTime, Evening, Instant, Offset }
+import ./sighting { Reading, Sighting }
+
+// A watch may be this many minutes ahead of the computer's clock.
+const watch_error = 10
+
+pub data Observation { star: Star, time: ClockTime, sighting: Sighting }
+
+// `typed_at` is kept because nothing can be seen after it's been written down. That still catches
+// a wrong date when the night is opened days later.
+pub data Entry { id: Int, seen: Observation, typed_at: Instant, is_set_aside: Bool = false }
+
+pub type Night {
+  pub evening: Evening,
+  pub offset: Offset,
+  pub readonly entries: List<Entry> = [],
+  next_id: Int = 1,
+}
+  claim every entry in @entries { entry.id < @next_id }
+  claim every i in 1..@entries.size { @entries[i - 1].id < @entries[i].id }
+
+pub Night is Json
+
+pub fn Night.new(evening: Evening, offset: Offset) -> Night { Night { evening, offset } }
+
+pub fn Night.add(edit self, seen: Observation, now: Instant) {
+  @entries.push(Entry { id: @next_id, seen, typed_at: now })
+  @next_id += 1
+}
+
+// Each of these does nothing if the entry has gone, as when another tab removed it.
+pub fn Night.correct(edit self, id: Int, seen: Observation, now: Instant) {
+  at = @entries.find_where(entry => entry.id == id) else return
+  if @entries[at].seen.time != seen.time { @entries[at].typed_at = now }
+  @entries[at].seen = seen
+}
+
+pub fn Night.set_aside(edit self, id: Int, is_set_aside: Bool) {
+  at = @entries.find_where(entry => entry.id == id) else return
+  @entries[at].is_set_aside = is_set_aside
+}
+
+pub fn Night.remove(edit self, id: Int) {
+  at = @entries.find_where(entry => entry.id == id) else return
+  _ = @entries.remove(at)
+}
+
+pub fn Night.entry(self, id: Int) -> Entry? { @entries.first_where(entry => entry.id == id) }
+
+// A line that's typed twice would pass for a repeat that agrees.
+pub fn Night.has(self, seen: Observation) -> Bool { @entries.any(entry => entry.seen == seen) }
+
+pub fn Night.instant_of(self, entry: Entry) -> Instant {
+  clock.instant_of(@evening, entry.seen.time, @offset)
+}
+
+pub fn Night.is_in_future(self, entry: Entry) -> Bool {
+  @instant_of(entry) > entry.typed_at + watch_error
+}
+
+pub fn Entry.reading(self) -> Reading? { @seen.sighting.reading(@seen.star) }
+
+// The entries in the order that they were seen, however they were typed.
+pub fn Night.in_order(self) -> List<Entry> {
+  claim is_permutation(result, @entries)
+  claim every i in 1..result.size { @instant_of(result[i - 1]) <= @instant_of(result[i]) }
+
+  @entries.sorted_by(entry => clock.minute_of_night(entry.seen.time))
+}

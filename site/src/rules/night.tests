@@ -1,0 +1,32 @@
+import ./helpers { night_of, next_noon }
+import ./notebook { parse_line }
+
+test "entries on either side of midnight keep their true order" {
+  night = night_of(["R Luc 00:05 <F", "W Fus 23:55 <F", "U Lut 02:00 <F", "R Luc 19:00 <F"])
+  expect night.in_order().map(entry => entry.id) == [4, 2, 1, 3]
+}
+
+test "an id isn't used again, so a late correction can't reach another entry" {
+  var night = night_of(["R Luc 22:00 <F", "R Luc 23:00 <F"])
+  night.remove(2)
+  night.add(parse_line("W Fus 01:00 <F"), next_noon())
+  before = copy night
+  night.correct(2, parse_line("R Luc 23:00 <E"), next_noon())
+  night.set_aside(2, true)
+  night.remove(2)
+  expect night == before
+}
+
+test "an entry is in the future if it was typed more than ten minutes before it was seen" {
+  at_three = next_noon() - 9 * 60
+  night = night_of(["R Luc 23:00 <F", "R Luc 03:10 <F", "R Luc 03:11 <F"], typed_at: at_three)
+  expect night.entries.map(entry => night.is_in_future(entry)) == [false, false, true]
+}
+
+test "only a new time makes an entry count as typed again" {
+  var night = night_of(["R Luc 05:00 <F"], typed_at: next_noon() - 9 * 60)
+  night.correct(1, parse_line("R Luc 05:00 <E"), next_noon())
+  expect night.is_in_future(night.entries[0])
+  night.correct(1, parse_line("R Luc 05:05 <E"), next_noon())
+  expect not night.is_in_future(night.entries[0])
+}

@@ -1,0 +1,20 @@
+test "any observation reads back as it's written" (seen: Observation) {
+  expect parse_line(write_line(seen)) == seen
+}
+
+test "a line can be written loosely" {
+  line = each("r luc 2340 b3v2d", "  R Lucernae\t11:40 pm  B (3) V (2) D ", "R LUC 23.40 B3 V 2D")
+  expect write_line(parse_line(line)) == "R Luc 23:40 B(3)V(2)D"
+}
+
+test "a line that can't be read says which part is wrong" {
+  expect parse_line("Vega 23:40 B3V2D") fails Misread.star
+  expect parse_line("R Luc B3V2D") fails Misread.time
+  for ending in ["", "B3V2", "BVD", "B0V0D", "B3V2B", "B3V2G", "B15V15D", "<", "<EF", "é3V2é"] {
+    expect parse_line("R Luc 23:40 {ending}") fails Misread.sighting
+  }
+}
+
+test "no text makes it panic" (ending: Text) {
+  _ = parse_line("R Luc 23:40 {ending}") catch _ { return }
+}
