@@ -53,21 +53,6 @@ pub fn average(magnitudes: [Magnitude]) -> Magnitude {
   Magnitude.units((total + 5 * magnitudes.size) / (10 * magnitudes.size) * 10)
 }
 
-// How far apart the brightest and the faintest are.
-pub fn spread(magnitudes: [Magnitude]) -> Magnitude {
-  claim every a in magnitudes {
-    every b in magnitudes { a - b <= result }
-  }
-
-  claim magnitudes.is_empty() or any a in magnitudes {
-    any b in magnitudes { a - b == result }
-  }
-
-  brightest = magnitudes.min() else return 0
-  faintest = magnitudes.max() else return 0
-  faintest - brightest
-}
-
 pub fn distance(a: Magnitude, b: Magnitude) -> Magnitude { max(a, b) - min(a, b) }
 
 // Writes a magnitude as a chart does, such as "8.4".

@@ -19,8 +19,6 @@ test "an average is rounded once, to a tenth" {
   expect average([9.1, 9.2]) == 9.2
 }
 
-expect spread([9.4, 9.12, 9.2]) == 0.28
-expect spread([]) == 0
 expect in_tenths(10) == "10.0"
 expect in_tenths(9.96) == "10.0"
 expect in_tenths(7.24) == "7.2"

@@ -69,10 +69,9 @@ pub fn Comparison.notation(self) -> Text {
   "{@brighter.label}({@steps.from_brighter})V({@steps.from_fainter}){@fainter.label}"
 }
 
-pub fn Reading.estimate_or_none(self) -> Magnitude? {
-  if self is :estimate(estimate) { estimate } else { none }
-}
-
-pub fn Reading.limit_or_none(self) -> Magnitude? {
-  if self is :limit(limit) { limit } else { none }
+// The number alone, which for a limit isn't the star's brightness.
+pub fn Reading.magnitude(self) -> Magnitude {
+  match self {
+    :estimate(number) | :limit(number) => number
+  }
 }

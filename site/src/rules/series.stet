@@ -1,0 +1,139 @@
+// Repeated looks at one star, which are tested against each other and then reported as one.
+import ./chart { Star }
+import ./clock { Instant }
+import ./magnitude { Magnitude }
+import ./night { Entry, Night }
+import ./sighting { Reading }
+
+// A practiced eye repeats an estimate to about a tenth, so a larger gap than this is a mistake.
+pub const tolerance: Magnitude = 0.3
+
+// An entry that's fit to use, with what was worked out from it.
+pub data Look { entry: Entry, instant: Instant, reading: Reading }
+
+pub data Series { star: Star, looks: List<Look> } where not looks.is_empty()
+
+// What a series comes to. `count` is how many looks it rests on.
+pub data Outcome { instant: Instant, reading: Reading, count: Int }
+
+// Gives none for an entry that's set aside, in the future, or on a reversed scale.
+pub fn look_at(night: Night, entry: Entry) -> Look? {
+  claim (result is none)
+    == (entry.is_set_aside or night.is_in_future(entry) or entry.reading() is none)
+  claim if result is some(look) { look.entry == entry and entry.reading() == look.reading }
+
+  if entry.is_set_aside or night.is_in_future(entry) { return none }
+  Look { entry, instant: night.instant_of(entry), reading: try entry.reading() }
+}
+
+// Each look joins its star's latest series if that began recently enough, or else starts one.
+pub fn series_of(night: Night) -> List<Series> {
+  claim every series in result {
+    every look in series.looks { series.would_take(look) }
+  }
+
+  var found = List<Series>()
+  for entry in night.in_order() {
+    invariant every series in found {
+      every look in series.looks { series.would_take(look) }
+    }
+
+    look = look_at(night, entry) else continue
+    if found.find_last_where(series => series.would_take(look)) is some(at) {
+      found[at].looks.push(look)
+    } else {
+      found.push(Series { star: entry.seen.star, looks: [look] })
+    }
+  }
+
+  found
+}
+
+fn Series.would_take(self, look: Look) -> Bool {
+  look.entry.seen.star == @star and 0 <= look.instant - @looks[0].instant <= @star.repeat_minutes
+}
+
+pub fn Series.entries(self) -> List<Entry> { @looks.map(look => look.entry) }
+
+pub fn Series.readings(self) -> List<Reading> { @looks.map(look => look.reading) }
+
+pub fn Series.agrees(self) -> Bool { mismatch(@readings()) <= tolerance }
+
+pub fn Series.outcome(self) -> Outcome { outcome_of(@looks) }
+
+// The worst conflict among some readings: two estimates that are far apart, or an estimate that's
+// brighter than a limit that the star was said to be fainter than.
+pub fn mismatch(readings: [Reading]) -> Magnitude {
+  claim every one in readings {
+    every other in readings { conflict(one, other) <= result }
+  }
+
+  claim result == 0 or any one in readings {
+    any other in readings { conflict(one, other) == result }
+  }
+
+  var worst: Magnitude = 0
+  for one in readings {
+    for other in readings { worst = max(worst, conflict(one, other)) }
+  }
+
+  worst
+}
+
+// How much brighter the first says that the star was than the second allows.
+table conflict(one: Reading, other: Reading) -> Magnitude {
+  :estimate(seen) | :estimate(also_seen) => max(seen, also_seen) - seen
+  :estimate(seen) | :limit(limit)        => max(seen, limit) - seen
+  :limit(_)       | _                    => 0
+}
+
+fn Look.was_seen(self) -> Bool { @reading is :estimate(_) }
+
+// If the star was seen at all, the limits are left out. Otherwise the faintest one says the most.
+pub fn outcome_of(looks: [Look]) -> Outcome {
+  require not looks.is_empty()
+  claim (result.reading is :estimate(_)) == looks.any(look => look.reading is :estimate(_))
+  claim if result.reading is :limit(limit) {
+    (any look in looks {
+      look.reading == result.reading and look.instant == result.instant
+    }) and every look in looks { look.reading.magnitude() <= limit }
+  }
+
+  seen = looks.filter(look => look.was_seen())
+  if not seen.is_empty() { return mean_of(seen) }
+
+  deepest = looks.max_by(look => look.reading.magnitude()) else panic("there's at least one look")
+  Outcome { instant: deepest.instant, reading: deepest.reading, count: 1 }
+}
+
+fn mean_of(seen: [Look]) -> Outcome {
+  require not seen.is_empty()
+  proved require every look in seen { look.reading is :estimate(_) }
+
+  Outcome {
+    instant: (2 * seen.sum(look => Int(look.instant)) + seen.size).floor_div(2 * seen.size),
+    reading: :estimate(magnitude.average(seen.map(look => look.reading.magnitude()))),
+    count: seen.size,
+  }
+}
+
+// If the star was seen, its limits change neither the magnitude, nor the time, nor the count.
+pub proof fn a_limit_never_enters_an_average(looks: [Look]) {
+  require any look in looks { look.reading is :estimate(_) }
+  claim outcome_of(looks) == outcome_of(looks.filter(look => look.reading is :estimate(_)))
+}
+
+// Rounding can't take an average past neighbors that all of its estimates lie between.
+pub proof fn an_average_stays_between_its_neighbors(
+  estimates: [Magnitude],
+  star: Star,
+  brighter: chart.Letter,
+  fainter: chart.Letter,
+) {
+  require not estimates.is_empty()
+  require every it in estimates {
+    star.magnitude_of(brighter) <= it <= star.magnitude_of(fainter)
+  }
+
+  claim star.magnitude_of(brighter) <= magnitude.average(estimates) <= star.magnitude_of(fainter)
+}
