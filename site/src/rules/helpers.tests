@@ -2,6 +2,7 @@ import time
 import ./clock { Evening }
 import ./night { Night }
 import ./notebook
+import ./series { Series, series_of }
 
 pub fn evening(text: Str) -> Evening { time.Date.parse(text) else panic("that isn't a date") }
 
@@ -20,4 +21,9 @@ pub fn night_of(
   }
 
   night
+}
+
+pub fn only_series(lines: [Str]) -> Series {
+  [only] = series_of(night_of(lines)) else panic("these should be one series")
+  only
 }

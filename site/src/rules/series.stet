@@ -81,7 +81,7 @@ pub fn mismatch(readings: [Reading]) -> Magnitude {
 }
 
 // How much brighter the first says that the star was than the second allows.
-table conflict(one: Reading, other: Reading) -> Magnitude {
+pub table conflict(one: Reading, other: Reading) -> Magnitude {
   :estimate(seen) | :estimate(also_seen) => max(seen, also_seen) - seen
   :estimate(seen) | :limit(limit)        => max(seen, limit) - seen
   :limit(_)       | _                    => 0

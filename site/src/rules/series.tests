@@ -1,12 +1,7 @@
-import ./helpers { next_noon, night_of }
+import ./helpers { next_noon, night_of, only_series }
 
 fn ids(night: Night) -> List<List<Int>> {
   series_of(night).map(series => series.looks.map(look => look.entry.id))
-}
-
-fn only_series(lines: [Str]) -> Series {
-  [series] = series_of(night_of(lines)) else panic("these should be one series")
-  series
 }
 
 test "a series is one star within half an hour, even across midnight" {

@@ -13,7 +13,12 @@ pub Sighting is Json
 // A limit has a case of its own, so that no code can take it for an estimate.
 pub type Reading = estimate(Magnitude) | limit(Magnitude)
 
-pub fn Comparison.uses(self, letter: Letter) -> Bool { @brighter == letter or @fainter == letter }
+pub fn Sighting.uses(self, letter: Letter) -> Bool {
+  match self {
+    :between(comparison) => comparison.brighter == letter or comparison.fainter == letter
+    :fainter_than(limit) => limit == letter
+  }
+}
 
 pub fn Comparison.with_steps_swapped(self) -> Comparison {
   Comparison { ..self, steps: @steps.swapped() }

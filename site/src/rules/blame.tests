@@ -1,0 +1,60 @@
+import ./chart { Star }
+import ./helpers { only_series }
+
+test "the neighbor with a lookalike that fits is blamed" {
+  // The star is 10.2. The observer used the 9.9 star for C, which is 8.9 on the chart.
+  series = only_series(["R Luc 22:00 D4V7E", "R Luc 22:03 C3V7E", "R Luc 22:06 D1V5F"])
+  expect causes_of(series)[0] is :lookalike(:c, _)
+}
+
+test "a neighbor that spoils most of the looks is still found" {
+  series = only_series(["R Luc 22:00 D4V7E", "R Luc 22:03 C3V7E", "R Luc 22:06 C1V6F"])
+  expect causes_of(series)[0] is :lookalike(:c, _)
+}
+
+test "steps that were counted from the wrong end are found" {
+  series = only_series(["W Fus 22:00 B1V4E", "W Fus 22:03 A1V1D", "W Fus 22:06 B4V1D"])
+  expect causes_of(series)[0] == :steps_reversed(series.looks[2].entry)
+}
+
+test "with no lookalike, it says how bright the star that was used must have been" {
+  // The star is 9.35, and A was taken to be 8.4.
+  series = only_series(["R Luc 22:00 C1V1D", "R Luc 22:03 B4V5E", "R Luc 22:06 A2V1D"])
+  expect causes_of(series)[0] == :misjudged(:a, 8.4)
+}
+
+test "a limit's neighbor can be the mistaken one" {
+  series = only_series(["U Lut 22:00 A1V1B", "U Lut 22:03 A1V7F", "U Lut 22:06 <C"])
+  expect causes_of(series)[0] is :lookalike(:c, _)
+}
+
+test "no neighbor is blamed when every look used the same two" {
+  expect causes_of(only_series(["R Luc 22:00 B1V9D", "R Luc 22:03 B5V5D"])).is_empty()
+}
+
+// What a perfect observer would write, if the two neighbors really had these magnitudes.
+fn perfect_line(star: Star, truth: Int, pair: (Letter, Letter), cause: Cause) -> Text? {
+  (from, to) =
+    (magnitude_under(cause, star, pair.0).units, magnitude_under(cause, star, pair.1).units)
+  if not (from < truth < to) or Int(pair.0) >= Int(pair.1) { return none }
+  steps = (20 * (truth - from) + (to - from) / 2) / (to - from)
+  "{star.short} 22:00 {pair.0.label}{steps}V{20 - steps}{pair.1.label}"
+}
+
+test "every lookalike on every chart is blamed when a perfect observer uses it" {
+  star = each(Star.all)
+  for letter in Letter.all {
+    planted = Cause.lookalike(letter, chart.lookalike(star, letter) else continue)
+    pairs = Letter.all.flat_map(one => Letter.all.map(other => (one, other)))
+    var caught = 0
+    for truth in star.magnitude_of(:a).units + 5..star.magnitude_of(:f).units by 10 {
+      lines = pairs.filter_map(pair => perfect_line(star, truth, pair, planted))
+      series = only_series(lines.map(line => line[..]))
+      if series.agrees() or witnesses(planted, series) == 0 { continue }
+      expect causes_of(series)[0] == planted
+      caught += 1
+    }
+
+    expect caught > 0
+  }
+}
