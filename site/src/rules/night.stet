@@ -26,6 +26,8 @@ pub Night is Json
 
 pub fn Night.new(evening: Evening, offset: Offset) -> Night { Night { evening, offset } }
 
+pub fn Night.moved_to(self, evening: Evening) -> Night { Night { ..self, evening } }
+
 pub fn Night.add(edit self, seen: Observation, now: Instant) {
   @entries.push(Entry { id: @next_id, seen, typed_at: now })
   @next_id += 1

@@ -1,0 +1,42 @@
+import ./helpers { evening, next_noon, night_of }
+
+// On the night of 11 December, U Lutrae was deep in eclipse and W Fusi was near its brightest.
+fn doubt_on(date: Str, typed_at: clock.Instant = next_noon()) -> DateDoubt? {
+  doubt_about(night_of(["U Lut 23:30 E1V2F", "W Fus 01:00 A3V1B"], on: date, typed_at: typed_at))
+}
+
+expect doubt_on("2026-12-11") is none
+expect doubt_about(night_of([], on: "2030-01-01")) is none
+
+test "the morning's date puts the night in the future" {
+  doubt = doubt_on("2026-12-12") else panic("there should be a doubt")
+  expect doubt.reason is :future([_, _]) and doubt.suggestion == evening("2026-12-11")
+}
+
+test "last year's date is too long ago" {
+  expect doubt_on("2025-12-11")
+    == DateDoubt { reason: :long_ago(365), suggestion: evening("2026-12-11") }
+}
+
+test "the stars give away a date that the calendar allows" {
+  date = each("2026-12-10", "2026-11-12")
+  expect doubt_on(date) == DateDoubt { reason: :forecast, suggestion: evening("2026-12-11") }
+}
+
+test "of two possible dates, the one that the stars fit is suggested" {
+  expect doubt_on("2027-01-11", typed_at: next_noon() + 29 * 1440)?.suggestion
+    == evening("2026-12-11")
+}
+
+test "a date that no usual slip explains gets no suggestion" {
+  expect doubt_on("2031-05-20") is some(DateDoubt { reason: :future(_), suggestion: none })
+}
+
+test "a surprise that no other date explains isn't blamed on the date" {
+  night = night_of(["R Luc 22:00 A1V1B"])
+  expect doubt_about(night) is none and surprises(night).size == 1
+}
+
+test "a time in daylight isn't blamed on the date" {
+  expect doubt_about(night_of(["SS Ard 11:30 <F"], typed_at: next_noon() - 9 * 60)) is none
+}
