@@ -36,11 +36,10 @@ pub fn doubt_about(night: Night) -> DateDoubt? {
   DateDoubt { reason: :forecast, suggestion: fitting }
 }
 
-// The series that miss their forecasts. One that disagrees with itself can't be held against any.
+// The series that miss their forecasts, leaving out those that are already suspect.
 pub fn surprises(night: Night) -> List<Series> {
-  series_of(night).filter(
-    series => series.agrees() and forecast.missed_by(series.star, series.outcome()) is not none
-  )
+  sound = series_of(night).filter(series => series.agrees() and not series.has_daytime_look())
+  sound.filter(series => forecast.missed_by(series.star, series.outcome()) is not none)
 }
 
 // A time in daylight is a mistake of its own, so it says nothing about the date.

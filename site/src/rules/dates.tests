@@ -39,4 +39,5 @@ test "a surprise that no other date explains isn't blamed on the date" {
 
 test "a time in daylight isn't blamed on the date" {
   expect doubt_about(night_of(["SS Ard 11:30 <F"], typed_at: next_noon() - 9 * 60)) is none
+  expect doubt_about(night_of(["W Fus 11:30 E1V1F"], on: "2026-12-11")) is none
 }

@@ -17,6 +17,8 @@ pub type Night {
   pub evening: Evening,
   pub offset: Offset,
   pub readonly entries: List<Entry> = [],
+  // The keys of the doubts that the observer has looked at and overruled.
+  pub accepted: List<Text> = [],
   next_id: Int = 1,
 }
   claim every entry in @entries { entry.id < @next_id }

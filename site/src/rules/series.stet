@@ -59,6 +59,10 @@ pub fn Series.readings(self) -> List<Reading> { @looks.map(look => look.reading)
 
 pub fn Series.agrees(self) -> Bool { mismatch(@readings()) <= tolerance }
 
+pub fn Series.has_daytime_look(self) -> Bool {
+  @looks.any(look => clock.is_daytime(look.entry.seen.time))
+}
+
 pub fn Series.outcome(self) -> Outcome { outcome_of(@looks) }
 
 // The worst conflict among some readings: two estimates that are far apart, or an estimate that's

@@ -1,0 +1,95 @@
+// Gathers everything about a night that the observer should look at before sending it.
+import ./chart { Star }
+import ./clock
+import ./dates { DateDoubt }
+import ./night { Entry, Night }
+import ./notebook
+import ./series { Series, series_of }
+import ./sighting { Comparison }
+
+pub type Finding =
+  | date(DateDoubt)
+  | daytime(Entry)
+  | reversed(Entry, Comparison)
+  | disagreement(Series)
+  // These series of one star missed its forecast.
+  | surprise(Star, List<Series>)
+
+// The findings that haven't been mended or overruled. The date comes first, since it affects the
+// rest, and while it's in doubt it stands in for the forecasts that were missed.
+pub fn open_findings(night: Night) -> List<Finding> {
+  var findings = List<Finding>()
+  if open_date_doubt(night) is some(doubt) { findings.push(:date(doubt)) }
+  is_date_in_doubt = not findings.is_empty()
+
+  findings.append(slips(night))
+  for series in series_of(night) {
+    if not series.agrees() { findings.push(:disagreement(series)) }
+  }
+
+  if not is_date_in_doubt { findings.append(surprises_by_star(night)) }
+  findings.filter(finding => finding.is_open(night))
+}
+
+pub fn open_date_doubt(night: Night) -> DateDoubt? {
+  doubt = try dates.doubt_about(night)
+  if Finding.date(doubt).is_open(night) { doubt } else { none }
+}
+
+fn slips(night: Night) -> List<Finding> {
+  var findings = List<Finding>()
+  for entry in night.in_order() {
+    if entry.is_set_aside { continue }
+    if clock.is_daytime(entry.seen.time) { findings.push(:daytime(entry)) }
+    if entry.seen.sighting is :between(comparison) and entry.reading() is none {
+      findings.push(:reversed(entry, comparison))
+    }
+  }
+
+  findings
+}
+
+fn surprises_by_star(night: Night) -> List<Finding> {
+  surprises = dates.surprises(night)
+  Star.all.filter_map(star => {
+    missed = surprises.filter(series => series.star == star)
+    if missed.is_empty() { none } else { Finding.surprise(star, missed) }
+  })
+}
+
+// The observer may stand by something that's unlikely, but not by something that's impossible.
+pub fn Finding.can_be_overruled(self, night: Night) -> Bool {
+  match self {
+    :date(doubt) => doubt.reason is not :future(_)
+    :daytime(entry) => not night.is_in_future(entry)
+    :reversed(_, _) => false
+    :disagreement(_) | :surprise(_, _) => true
+  }
+}
+
+fn Finding.is_open(self, night: Night) -> Bool {
+  not (@can_be_overruled(night) and night.accepted.has(@key(night)))
+}
+
+pub fn Finding.entries(self) -> List<Entry> {
+  match self {
+    :date(doubt) => if doubt.reason is :future(entries) { entries } else { [] }
+    :daytime(entry) | :reversed(entry, _) => [entry]
+    :disagreement(series) => series.entries()
+    :surprise(_, missed) => missed.flat_map(series => series.entries())
+  }
+}
+
+// A key spells out the facts behind a finding, so one that was overruled returns if they change.
+pub fn Finding.key(self, night: Night) -> Text {
+  kind = match self {
+    :date(_) => "date {night.evening}"
+    :daytime(_) => "daytime"
+    :reversed(_, _) => "reversed"
+    :disagreement(_) => "disagreement"
+    :surprise(_, _) => "surprise {night.evening}"
+  }
+
+  facts = @entries().map(entry => "{entry.id} {notebook.write_line(entry.seen)}")
+  "{kind}: {facts.join(", ")}"
+}

@@ -1,0 +1,54 @@
+import ./helpers { evening, next_noon, night_of }
+
+fn overrule_all(edit night: Night) {
+  for finding in open_findings(night) { night.accepted.push(finding.key(night)) }
+}
+
+expect open_findings(night_of([])).is_empty()
+expect open_findings(night_of(["R Luc 22:00 D4V7E", "R Luc 22:05 D1V5F"])).is_empty()
+
+test "each kind of slip is found, unless its entry is set aside" {
+  var night = night_of(["R Luc 22:00 E4V7D", "SS Ard 10:30 <F", "R Luc 01:00 A1V1B"])
+  expect open_findings(night) is [:reversed(_, _), :daytime(_), :surprise(:r_lucernae, [_])]
+  for id in 1..=3 { night.set_aside(id, true) }
+
+  expect open_findings(night).is_empty()
+}
+
+test "a disagreement that was overruled returns when its series changes" {
+  var night = night_of(["R Luc 22:00 D4V7E", "R Luc 22:03 C3V7E"])
+  overrule_all(edit night)
+  expect open_findings(night).is_empty()
+  night.correct(2, notebook.parse_line("R Luc 22:03 C2V8E"), next_noon())
+  expect open_findings(night) is [:disagreement(_)]
+}
+
+test "standing by the date leaves the missed forecast to explain" {
+  var night = night_of(["U Lut 23:30 E1V2F"], on: "2026-12-10")
+  expect open_findings(night) is [:date(_)]
+  overrule_all(edit night)
+  expect open_findings(night) is [:surprise(:u_lutrae, _)]
+  expect open_findings(night.moved_to(evening("2026-11-12"))) is []
+  expect open_findings(night.moved_to(evening("2026-12-12"))) is [:date(_)]
+}
+
+test "what's impossible can't be overruled" {
+  var night = night_of(["R Luc 22:00 E4V7D", "SS Ard 10:30 <F"], on: "2026-12-12")
+  overrule_all(edit night)
+  expect open_findings(night) is [:date(_), :reversed(_, _), :daytime(_)]
+}
+
+test "no entry drops out of the report without the observer being told" (
+  seen: List<night.Observation>,
+  hours_early: u8,
+) {
+  var log = night_of([])
+  for observation in seen {
+    log.add(observation, next_noon() - Int(hours_early % 24) * 60)
+  }
+
+  overrule_all(edit log)
+  flagged = open_findings(log).flat_map(finding => finding.entries())
+  used = series_of(log).flat_map(series => series.entries())
+  expect log.entries.all(entry => used.has(entry) or flagged.has(entry))
+}
