@@ -91,7 +91,7 @@ pub table conflict(one: Reading, other: Reading) -> Magnitude {
   :limit(_)       | _                    => 0
 }
 
-fn Look.was_seen(self) -> Bool { @reading is :estimate(_) }
+pub fn Look.was_seen(self) -> Bool { @reading is :estimate(_) }
 
 // If the star was seen at all, the limits are left out. Otherwise the faintest one says the most.
 pub fn outcome_of(looks: [Look]) -> Outcome {
