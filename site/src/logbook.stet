@@ -1,0 +1,61 @@
+// The night that's being typed up, which is saved in the browser. Every change to it can be undone.
+import json { Json }
+import storage
+import extra/undo
+import ./device
+import ./rules/clock { Evening }
+import ./rules/example { example_night }
+import ./rules/night { Night }
+
+data Saved { night: Night, is_example: Bool }
+Saved is Json
+
+var history = undo.History<Saved>.new(max_steps: 200)
+
+// Undoing after another tab's change would erase that change.
+live store = storage.slot("night", example(), on.outside_change: @history.clear())
+live saved_observer = storage.slot("observer", Text(""))
+
+pub live current = @store.value.night
+pub live is_example = @store.value.is_example
+pub live observer = @saved_observer.value
+pub live can_undo = @history.can_undo()
+pub live can_redo = @history.can_redo()
+
+fn example() -> Saved { Saved { night: example_night(), is_example: true } }
+
+pub fn change(make_change: pure fn(edit Night)) {
+  before = copy @store.value
+  @store.change(saved => make_change(edit saved.night))
+  if @store.value != before { @history.record(before) }
+}
+
+fn replace_with(saved: Saved) {
+  @history.record(@store.value)
+  @store.set(saved)
+}
+
+pub fn start_new_night() {
+  replace_with(Saved { night: device.new_night(), is_example: false })
+}
+
+pub fn show_example() { replace_with(example()) }
+
+// A night that's on the device's clock stays on it, which matters if summer time lies between.
+pub fn move_to(evening: Evening) {
+  follows_device = not @is_example and @current.offset == device.offset_on(@current.evening)
+  offset = if follows_device { device.offset_on(evening) } else { @current.offset }
+  change(night => (night.evening, night.offset) = (evening, offset))
+}
+
+pub fn set_observer(name: Text) { @saved_observer.set(name) }
+
+pub fn undo_change() {
+  var saved = copy @store.value
+  if @history.undo(edit saved) { @store.set(saved) }
+}
+
+pub fn redo_change() {
+  var saved = copy @store.value
+  if @history.redo(edit saved) { @store.set(saved) }
+}
