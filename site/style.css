@@ -83,3 +83,5 @@ h1, h2 { font-family: var(--font-heading); font-weight: 400; letter-spacing: 0; 
 
 .panel h2 { margin: 0; font-size: 1.35rem; }
 .panel p { margin: 0; }
+
+.notation { font-family: var(--font-mono, monospace); white-space: nowrap; }

@@ -5,7 +5,9 @@ import site
 import widgets/dialog
 import widgets/shortcuts
 import widgets/toasts
+import widgets/tooltips
 import ./logbook
+import ./views/log_table { LogTable }
 import ./views/night_header { NightHeader }
 import ./views/report_sheet { ReportSheet }
 
@@ -52,10 +54,12 @@ view Page() {
     <main>
       <NightHeader/>
       if logbook.is_example { <ExampleNotice/> }
+      <LogTable/>
       <ReportSheet/>
     </main>
     <dialog.ConfirmDialog/>
     <toasts.ToastList/>
+    <tooltips.Tooltips/>
   </div>
 }
 
@@ -65,7 +69,7 @@ view TopBar() {
     <button
       class="ghost icon"
       aria-label="Undo"
-      title="Undo"
+      data-tip="Undo"
       disabled={not logbook.can_undo}
       on.click={logbook.undo_change()}
     >
@@ -74,7 +78,7 @@ view TopBar() {
     <button
       class="ghost icon"
       aria-label="Redo"
-      title="Redo"
+      data-tip="Redo"
       disabled={not logbook.can_redo}
       on.click={logbook.redo_change()}
     >

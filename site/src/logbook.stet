@@ -3,7 +3,7 @@ import json { Json }
 import storage
 import extra/undo
 import ./device
-import ./rules/clock { Evening }
+import ./rules/clock { Evening, Offset }
 import ./rules/example { example_night }
 import ./rules/night { Night }
 
@@ -24,7 +24,7 @@ pub live can_redo = @history.can_redo()
 
 fn example() -> Saved { Saved { night: example_night(), is_example: true } }
 
-pub fn change(make_change: pure fn(edit Night)) {
+fn change(make_change: pure fn(edit Night)) {
   before = copy @store.value
   @store.change(saved => make_change(edit saved.night))
   if @store.value != before { @history.record(before) }
@@ -45,7 +45,15 @@ pub fn show_example() { replace_with(example()) }
 pub fn move_to(evening: Evening) {
   follows_device = not @is_example and @current.offset == device.offset_on(@current.evening)
   offset = if follows_device { device.offset_on(evening) } else { @current.offset }
-  change(night => (night.evening, night.offset) = (evening, offset))
+  change(it => (it.evening, it.offset) = (evening, offset))
+}
+
+pub fn set_offset(offset: Offset) { change(it => it.offset = offset) }
+
+pub fn remove(id: Int) { change(it => it.remove(id)) }
+
+pub fn set_aside(ids: [Int], is_set_aside: Bool) {
+  change(it => for id in ids { it.set_aside(id, is_set_aside) })
 }
 
 pub fn set_observer(name: Text) { @saved_observer.set(name) }

@@ -65,6 +65,9 @@ pub fn Night.is_in_future(self, entry: Entry) -> Bool {
   @instant_of(entry) > entry.typed_at + watch_error
 }
 
+// Such as "R Luc at 23:40".
+pub fn Entry.name(self) -> Text { "{@seen.star.short} at {clock.time_text(@seen.time)}" }
+
 pub fn Entry.reading(self) -> Reading? { @seen.sighting.reading(@seen.star) }
 
 // The entries in the order that they were seen, however they were typed.

@@ -13,12 +13,14 @@ pub Sighting is Json
 // A limit has a case of its own, so that no code can take it for an estimate.
 pub type Reading = estimate(Magnitude) | limit(Magnitude)
 
-pub fn Sighting.uses(self, letter: Letter) -> Bool {
+pub fn Sighting.letters(self) -> List<Letter> {
   match self {
-    :between(comparison) => comparison.brighter == letter or comparison.fainter == letter
-    :fainter_than(limit) => limit == letter
+    :between(comparison) => [comparison.brighter, comparison.fainter]
+    :fainter_than(limit) => [limit]
   }
 }
+
+pub fn Sighting.uses(self, letter: Letter) -> Bool { @letters().has(letter) }
 
 pub fn Comparison.with_steps_swapped(self) -> Comparison {
   Comparison { ..self, steps: @steps.swapped() }

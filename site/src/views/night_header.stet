@@ -19,7 +19,7 @@ pub view NightHeader() {
       <EveningField/>
       <label>
         "Your clock"
-        <select value={@night.offset} on.change={logbook.change(it => it.offset = value)}>
+        <select value={@night.offset} on.change={logbook.set_offset(value)}>
           for offset in offsets {
             <option value={offset}>{clock.offset_text(offset)}</option>
           }
