@@ -12,6 +12,9 @@
   --card: #111930;
   --popover: #151e39;
   --muted: #1a2442;
+  --secondary: #232f56;
+  --accent: #232f56;
+  --input: #5f6c98;
   --border: #243052;
   --foreground: #e9ecf6;
   --muted-foreground: #9da9c9;
@@ -85,3 +88,5 @@ h1, h2 { font-family: var(--font-heading); font-weight: 400; letter-spacing: 0; 
 .panel p { margin: 0; }
 
 .notation { font-family: var(--font-mono, monospace); white-space: nowrap; }
+
+.wide-dialog { width: min(56rem, 100vw - 1rem); max-width: none; }

@@ -7,6 +7,7 @@ import widgets/shortcuts
 import widgets/toasts
 import widgets/tooltips
 import ./logbook
+import ./views/composer { AddPanel, CorrectionDialog }
 import ./views/log_table { LogTable }
 import ./views/night_header { NightHeader }
 import ./views/report_sheet { ReportSheet }
@@ -54,9 +55,11 @@ view Page() {
     <main>
       <NightHeader/>
       if logbook.is_example { <ExampleNotice/> }
+      <AddPanel/>
       <LogTable/>
       <ReportSheet/>
     </main>
+    <CorrectionDialog/>
     <dialog.ConfirmDialog/>
     <toasts.ToastList/>
     <tooltips.Tooltips/>

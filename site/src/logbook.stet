@@ -5,7 +5,7 @@ import extra/undo
 import ./device
 import ./rules/clock { Evening, Offset }
 import ./rules/example { example_night }
-import ./rules/night { Night }
+import ./rules/night { Night, Observation }
 
 data Saved { night: Night, is_example: Bool }
 Saved is Json
@@ -49,6 +49,16 @@ pub fn move_to(evening: Evening) {
 }
 
 pub fn set_offset(offset: Offset) { change(it => it.offset = offset) }
+
+pub fn add(observations: [Observation]) {
+  now = device.now()
+  change(it => for seen in observations { it.add(seen, now) })
+}
+
+pub fn correct(id: Int, seen: Observation) {
+  now = device.now()
+  change(it => it.correct(id, seen, now))
+}
 
 pub fn remove(id: Int) { change(it => it.remove(id)) }
 

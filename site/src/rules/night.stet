@@ -9,6 +9,9 @@ const watch_error = 10
 
 pub data Observation { star: Star, time: ClockTime, sighting: Sighting }
 
+// Such as "R Luc at 23:40".
+pub fn Observation.name(self) -> Text { "{@star.short} at {clock.time_text(@time)}" }
+
 // `typed_at` is kept because nothing can be seen after it's been written down. That still catches
 // a wrong date when the night is opened days later.
 pub data Entry { id: Int, seen: Observation, typed_at: Instant, is_set_aside: Bool = false }
@@ -64,9 +67,6 @@ pub fn Night.instant_of(self, entry: Entry) -> Instant {
 pub fn Night.is_in_future(self, entry: Entry) -> Bool {
   @instant_of(entry) > entry.typed_at + watch_error
 }
-
-// Such as "R Luc at 23:40".
-pub fn Entry.name(self) -> Text { "{@seen.star.short} at {clock.time_text(@seen.time)}" }
 
 pub fn Entry.reading(self) -> Reading? { @seen.sighting.reading(@seen.star) }
 

@@ -10,6 +10,7 @@ import ../rules/night { Entry, Night }
 import ../rules/series { series_of }
 import ../rules/sighting { Reading }
 import ../rules/standing { Standing, standing_of }
+import ./composer
 
 // The table sorts by these fields. The time's column has the instant, so that it sorts in true
 // order.
@@ -84,7 +85,7 @@ table reading_text(reading: Reading?) -> Text {
 }
 
 view Actions(entry: Entry) {
-  live name = entry.name()
+  live name = entry.seen.name()
   live toggle = if entry.is_set_aside { "Put back" } else { "Set aside" }
 
   fn remove() {
@@ -93,6 +94,14 @@ view Actions(entry: Entry) {
   }
 
   <span class="actions">
+    <button
+      class="ghost icon small"
+      aria-label="Correct {@name}"
+      data-tip="Correct"
+      on.click={composer.begin_correcting(entry)}
+    >
+      <Icon name={icons.pencil}/>
+    </button>
     <button
       class="ghost icon small"
       aria-label="{@toggle} {@name}"

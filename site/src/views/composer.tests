@@ -1,0 +1,124 @@
+import test_tabs { BrowserTab, css, open_tab, role }
+
+with test_tabs
+
+fn open_new_night() -> BrowserTab {
+  tab = open_tab("/")
+  tab.click("New night")
+  tab
+}
+
+fn fill_in(tab: BrowserTab, time: Str, brighter: Str, fainter: Str) {
+  tab.type("Local time", time)
+  tab.type("Brighter neighbor", brighter)
+  tab.type("Fainter neighbor", fainter)
+}
+
+test "the form works out the estimate and the day count, and logs them" {
+  tab = open_new_night()
+  fill_in(tab, "1:30 am", "B 8.1", "D 9.8")
+  tab.type("Steps from brighter", "3")
+  tab.type("Steps from fainter", "2")
+  expect tab.texts(css(".preview > *")) == ["B(3)V(2)D", "9.12"]
+  expect tab.texts(css(".when")) == ["2027-03-01 01:30 UT · JD 2461465.5625"]
+  tab.click("Add to the log")
+  expect tab.texts(css("#log .reading")) == ["9.12"]
+  expect tab.texts(css("#log .julian")) == ["2461465.5625"]
+  expect tab.value("Local time") == "" and tab.is_focused("Local time")
+}
+
+test "the slider moves the star, and keeps the number of steps" {
+  tab = open_new_night()
+  fill_in(tab, "22:00", "B 8.1", "C 8.9")
+  tab.type("Steps from fainter", "3")
+  tab.type("Place between the neighbors", "2")
+  expect tab.texts(css(".preview > *")) == ["B(2)V(6)C", "8.30"]
+}
+
+test "a star that wasn't seen gives a limit, whatever was filled in first" {
+  tab = open_new_night()
+  fill_in(tab, "22:00", "B 8.1", "D 9.8")
+  tab.click(role(:tab, "SS Ard"))
+  tab.click("Not seen")
+  tab.click("Add to the log")
+  expect tab.is_visible("Choose the faintest neighbor that you could see.")
+  tab.type("Faintest neighbor seen", "E 12.8")
+  expect tab.texts(css(".preview > *")) == ["<E", "fainter than 12.8"]
+  tab.click("Add to the log")
+  expect tab.texts(css("#log .reading")) == ["<12.8"]
+}
+
+test "a half-filled form says what's missing, and logs nothing" {
+  tab = open_new_night()
+  tab.click("Add to the log")
+  expect tab.has_text(css("form .problem"), "Give the time")
+  tab.type("Local time", "22:00")
+  expect tab.count(css("form .problem")) == 0
+  tab.click("Add to the log")
+  expect tab.has_text(css("form .problem"), "Choose a neighbor")
+  fill_in(tab, "22:00", "B 8.1", "B 8.1")
+  tab.click("Add to the log")
+  expect tab.has_text(css("form .problem"), "two different neighbors")
+  tab.type("Fainter neighbor", "C 8.9")
+  for steps in ["", "-1", "16"] {
+    tab.type("Steps from fainter", steps)
+    tab.click("Add to the log")
+    expect tab.has_text(css("form .problem"), "whole numbers of steps")
+  }
+
+  expect tab.count(css("#log .time")) == 0
+}
+
+test "the same line can't be logged twice" {
+  tab = open_new_night()
+  for _ in 0..2 {
+    fill_in(tab, "22:00", "B 8.1", "D 9.8")
+    tab.click("Add to the log")
+  }
+
+  expect tab.is_visible("That's already in the log.") and tab.count(css("#log .time")) == 1
+}
+
+test "a reversed scale is pointed out as it's typed, and stays out of the report" {
+  tab = open_new_night()
+  fill_in(tab, "22:00", "D 9.8", "B 8.1")
+  expect tab.has_text(css(".preview"), "Reversed.")
+  tab.click("Add to the log")
+  expect tab.texts(css("#log .standing")) == ["Reversed"] and tab.is_disabled("Download")
+}
+
+test "a new night asks before it clears someone's own log" {
+  tab = open_new_night()
+  fill_in(tab, "22:00", "B 8.1", "D 9.8")
+  tab.click("Add to the log")
+  tab.click("New night")
+  tab.click("Cancel")
+  expect tab.count(css("#log .time")) == 1
+  tab.click("New night")
+  tab.click("Clear the log")
+  expect tab.count(css("#log .time")) == 0
+}
+
+test "a correction is saved or canceled, and leaves a half-filled form alone" {
+  tab = open_tab("/")
+  tab.type(css("#new-time"), "04:0")
+  tab.click("Correct W Fus at 21:15")
+  tab.type(css("#corrected-time"), "20:00")
+  tab.click("Cancel")
+  tab.click("Correct W Fus at 21:15")
+  expect tab.texts(css("dialog .preview > *")) == ["A(1)V(1)C", "7.00"]
+  tab.type(css("#corrected-time"), "21:30")
+  tab.click("Save")
+  expect tab.texts(css("#log .time"))[..3] == ["21:20", "21:30", "21:40"]
+  expect tab.value(css("#new-time")) == "04:0"
+}
+
+test "a correction isn't saved over another tab's change" {
+  first = open_tab("/")
+  second = open_tab("/")
+  first.click("Correct W Fus at 21:15")
+  second.click("Remove W Fus at 21:15")
+  first.click("Save")
+  expect first.has_text(css(".toasts"), "Nothing was saved")
+  expect first.count(css("#log .time")) == 12
+}
