@@ -65,6 +65,23 @@ h1, h2 { font-family: var(--font-heading); font-weight: 400; letter-spacing: 0; 
 
 .example { margin: 0; color: var(--muted-foreground); }
 
+/* On a wide screen, the checks stay in view beside whatever is being worked on. */
+.desk { display: grid; grid-template-columns: minmax(0, 1fr); gap: 1rem; }
+
+@media (width >= 75rem) {
+  .desk { grid-template-columns: minmax(0, 1fr) clamp(22rem, 29vw, 27rem); }
+  .desk > * { grid-column: 1; }
+
+  .desk > #checks {
+    position: sticky;
+    top: 4.25rem;
+    grid-area: 1 / 2 / span 3;
+    align-self: start;
+    max-height: calc(100dvh - 5.25rem);
+    overflow-y: auto;
+  }
+}
+
 .panel {
   display: flex;
   flex-direction: column;
@@ -90,3 +107,5 @@ h1, h2 { font-family: var(--font-heading); font-weight: 400; letter-spacing: 0; 
 .notation { font-family: var(--font-mono, monospace); white-space: nowrap; }
 
 .wide-dialog { width: min(56rem, 100vw - 1rem); max-width: none; }
+
+#log { --background: var(--card); }

@@ -7,6 +7,7 @@ import widgets/shortcuts
 import widgets/toasts
 import widgets/tooltips
 import ./logbook
+import ./views/checks_panel { ChecksPanel }
 import ./views/composer { AddPanel, CorrectionDialog }
 import ./views/log_table { LogTable }
 import ./views/night_header { NightHeader }
@@ -55,9 +56,12 @@ view Page() {
     <main>
       <NightHeader/>
       if logbook.is_example { <ExampleNotice/> }
-      <AddPanel/>
-      <LogTable/>
-      <ReportSheet/>
+      <div class="desk">
+        <AddPanel/>
+        <ChecksPanel/>
+        <LogTable/>
+        <ReportSheet/>
+      </div>
     </main>
     <CorrectionDialog/>
     <dialog.ConfirmDialog/>

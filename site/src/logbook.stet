@@ -3,6 +3,7 @@ import json { Json }
 import storage
 import extra/undo
 import ./device
+import ./rules/checks { Finding }
 import ./rules/clock { Evening, Offset }
 import ./rules/example { example_night }
 import ./rules/night { Night, Observation }
@@ -17,6 +18,7 @@ live store = storage.slot("night", example(), on.outside_change: @history.clear(
 live saved_observer = storage.slot("observer", Text(""))
 
 pub live current = @store.value.night
+pub live findings = checks.open_findings(@current)
 pub live is_example = @store.value.is_example
 pub live observer = @saved_observer.value
 pub live can_undo = @history.can_undo()
@@ -64,6 +66,11 @@ pub fn remove(id: Int) { change(it => it.remove(id)) }
 
 pub fn set_aside(ids: [Int], is_set_aside: Bool) {
   change(it => for id in ids { it.set_aside(id, is_set_aside) })
+}
+
+pub fn overrule(finding: Finding) {
+  key = finding.key(@current)
+  change(it => it.accepted.push(copy key))
 }
 
 pub fn set_observer(name: Text) { @saved_observer.set(name) }

@@ -34,6 +34,7 @@ pub fn Night.new(evening: Evening, offset: Offset) -> Night { Night { evening, o
 pub fn Night.moved_to(self, evening: Evening) -> Night { Night { ..self, evening } }
 
 pub fn Night.add(edit self, seen: Observation, now: Instant) {
+  if @has(seen) { return }
   @entries.push(Entry { id: @next_id, seen, typed_at: now })
   @next_id += 1
 }
@@ -41,6 +42,10 @@ pub fn Night.add(edit self, seen: Observation, now: Instant) {
 // Each of these does nothing if the entry has gone, as when another tab removed it.
 pub fn Night.correct(edit self, id: Int, seen: Observation, now: Instant) {
   at = @entries.find_where(entry => entry.id == id) else return
+
+  // The observer has already typed the corrected line, so this one has nothing to add.
+  if @entries[at].seen != seen and @has(seen) { return @remove(id) }
+
   if @entries[at].seen.time != seen.time { @entries[at].typed_at = now }
   @entries[at].seen = seen
 }

@@ -30,3 +30,10 @@ test "only a new time makes an entry count as typed again" {
   night.correct(1, parse_line("R Luc 05:05 <E"), next_noon())
   expect not night.is_in_future(night.entries[0])
 }
+
+test "neither adding nor correcting can put a line in the log twice" {
+  var night = night_of(["R Luc 22:00 D3V2B", "R Luc 22:00 B2V3D", "R Luc 22:00 B2V3D"])
+  expect night.entries.size == 2
+  night.correct(1, parse_line("R Luc 22:00 B2V3D"), next_noon())
+  expect night.entries.map(entry => entry.id) == [2]
+}

@@ -1,12 +1,7 @@
 import test_tabs { BrowserTab, css, open_tab, role }
+import ./helpers { open_new_night }
 
 with test_tabs
-
-fn open_new_night() -> BrowserTab {
-  tab = open_tab("/")
-  tab.click("New night")
-  tab
-}
 
 fn fill_in(tab: BrowserTab, time: Str, brighter: Str, fainter: Str) {
   tab.type("Local time", time)

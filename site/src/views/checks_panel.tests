@@ -1,0 +1,70 @@
+import test_tabs { css, open_tab, wait }
+import ./helpers { findings, log_limit, open_new_night, set_evening }
+
+with test_tabs
+
+test "the example's date is mended by the stars' forecasts" {
+  tab = open_tab("/")
+  expect tab.is_visible("3 to look at") and findings(tab)[0] == "Is the date right?"
+  tab.click("Move to 11–12 December 2026")
+  expect tab.is_visible("2 to look at") and tab.value("Evening of") == "2026-12-11"
+  expect tab.value("Your clock") == "60"
+  expect tab.texts(css("#log .julian"))[0] == "2461386.3438"
+}
+
+test "a reversed scale is mended in either way, with the figure that the button promised" {
+  (button, estimate) = each(
+    ("Mirror it: D(3)V(2)E = 10.20", "10.20"),
+    ("Swap the letters: D(2)V(3)E = 10.10", "10.10"),
+  )
+  tab = open_tab("/")
+  expect findings(tab).has("U Lut at 01:25 is reversed")
+  tab.click(button)
+  expect tab.texts(css("#log .reading"))[9] == estimate
+  expect not findings(tab).has("U Lut at 01:25 is reversed")
+}
+
+test "the morning's date keeps entries out of the report, even when it's opened days later" {
+  tab = open_new_night()
+  set_evening(tab, "2027-03-01")
+  log_limit(tab, "SS Ard", "02:30", "F 13.4")
+  wait(72h)
+  tab.reload()
+  expect tab.has_text(css(".finding"), "The look at SS Ard at 02:30 would have been typed before")
+  expect tab.texts(css("#log .standing")) == ["In the future"] and tab.is_disabled("Download")
+  expect not tab.is_visible("The date is right")
+  tab.click("Move to 28 February – 1 March 2027")
+  expect findings(tab).is_empty() and tab.is_visible("Go to the report")
+  expect tab.has_text(css(".paper"), "2027-03-01 02:30")
+}
+
+test "last year's date is questioned, and the observer can stand by it" {
+  tab = open_new_night()
+  set_evening(tab, "2026-02-28")
+  log_limit(tab, "SS Ard", "02:30", "F 13.4")
+  expect tab.is_visible("This night was 365 days before you typed it up.")
+  expect tab.is_visible("Move to 28 February – 1 March 2027")
+  expect tab.has_text(css(".paper"), "date is in doubt")
+  tab.click("The date is right")
+  expect findings(tab).is_empty() and not tab.has_text(css(".paper"), "date is in doubt")
+}
+
+test "a time from a twelve-hour clock is moved into the night" {
+  tab = open_new_night()
+  log_limit(tab, "SS Ard", "00:10", "F 13.4")
+  log_limit(tab, "SS Ard", "11:15", "E 12.8")
+  expect findings(tab) == ["SS Ard at 11:15 is in daytime"]
+  tab.click("Make it 23:15")
+  expect tab.texts(css("#log .time")) == ["23:15", "00:10"] and findings(tab).is_empty()
+}
+
+test "a star that's far from its forecast is questioned, and reported with a remark" {
+  tab = open_new_night()
+  set_evening(tab, "2026-12-11")
+  log_limit(tab, "W Fus", "02:24", "F 8.6")
+  tab.click("The date is right")
+  expect findings(tab) == ["Was that really W Fusi?"]
+  expect tab.has_text(css(".finding"), "At 02:24 you have <8.6, and the forecast is 6.9.")
+  tab.click("It's what I saw")
+  expect findings(tab).is_empty() and tab.has_text(css(".paper"), "not seen; forecast 6.9")
+}

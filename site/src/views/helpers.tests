@@ -1,0 +1,23 @@
+import test_tabs { BrowserTab, css, open_tab, role, wait }
+
+// The tests' clock starts at 09:00 UTC on 1 March 2027, so this is the night of 28 February.
+pub fn open_new_night() -> BrowserTab {
+  tab = open_tab("/")
+  tab.click("New night")
+  tab
+}
+
+pub fn set_evening(tab: BrowserTab, date: Str) {
+  tab.type("Evening of", date)
+  wait(1s)
+}
+
+pub fn log_limit(tab: BrowserTab, star: Str, time: Str, neighbor: Str) {
+  tab.click(role(:tab, star))
+  tab.type("Local time", time)
+  tab.click("Not seen")
+  tab.type("Faintest neighbor seen", neighbor)
+  tab.click("Add to the log")
+}
+
+pub fn findings(tab: BrowserTab) -> List<Text> { tab.texts(css(".finding h3")) }
