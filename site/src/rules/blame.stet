@@ -31,7 +31,9 @@ pub fn Cause.touches(self, entry: Entry) -> Bool {
 // The possible causes, with the likeliest first.
 pub fn causes_of(series: Series) -> List<Cause> {
   claim every cause in result { explains(cause, series) }
+  claim if series.agrees() { result.is_empty() }
 
+  if series.agrees() { return [] }
   var causes = suspects(series).filter(cause => explains(cause, series))
   causes.sort_by(cause => unlikelihood(cause, series))
   causes

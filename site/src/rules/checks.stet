@@ -1,4 +1,5 @@
 // Gathers everything about a night that the observer should look at before sending it.
+import ./blame { Cause }
 import ./chart { Star }
 import ./clock
 import ./dates { DateDoubt }
@@ -54,6 +55,14 @@ fn surprises_by_star(night: Night) -> List<Finding> {
   Star.all.filter_map(star => {
     missed = surprises.filter(series => series.star == star)
     if missed.is_empty() { none } else { Finding.surprise(star, missed) }
+  })
+}
+
+// The likeliest cause of each of a star's disagreements.
+pub fn suspicions(findings: [Finding], star: Star) -> List<Cause> {
+  findings.filter_map(finding => match finding {
+    :disagreement(series) if series.star == star => copy blame.causes_of(series).first()
+    else => none
   })
 }
 

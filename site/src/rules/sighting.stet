@@ -82,3 +82,11 @@ pub fn Reading.magnitude(self) -> Magnitude {
     :estimate(number) | :limit(number) => number
   }
 }
+
+// Such as "9.12" or "<12.8".
+pub fn Reading.text(self) -> Text {
+  match self {
+    :estimate(estimate) => "{estimate}"
+    :limit(limit) => "<{magnitude.in_tenths(limit)}"
+  }
+}

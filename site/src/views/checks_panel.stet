@@ -11,6 +11,7 @@ import ../rules/night { Entry, Observation }
 import ../rules/report
 import ../rules/series { Series }
 import ../rules/sighting { Comparison }
+import ./disagreement { Disagreement }
 import ./finding_card { CorrectButton, FindingCard, RewriteButton }
 
 pub view ChecksPanel() {
@@ -30,13 +31,7 @@ pub view ChecksPanel() {
           :date(doubt) => <WrongDate doubt={doubt}/>
           :daytime(entry) => <Daytime entry={entry}/>
           :reversed(entry, comparison) => <Reversed entry={entry} comparison={comparison}/>
-          :disagreement(series) => <FindingCard
-            finding={finding}
-            title="The looks at {series.star.title} disagree"
-            stand_by="Report as uncertain"
-          >
-            view fixes() {}
-          </FindingCard>
+          :disagreement(series) => <Disagreement series={series}/>
           :surprise(star, missed) => <Surprise star={star} missed={missed}/>
         }
       }

@@ -10,24 +10,28 @@ import ../rules/night { Entry, Observation }
 import ./observation_form { ObservationForm }
 import ./star_chart { StarChart }
 
+var new_draft = Draft { star: :r_lucernae }
 var correcting: Entry? = none
 
 pub fn begin_correcting(entry: Entry) { @correcting = entry }
 
-pub view AddPanel() {
-  var draft = Draft { star: :r_lucernae }
+pub fn show_chart(star: Star) {
+  @new_draft.star = star
+  Window.scroll_to("add")
+}
 
+pub view AddPanel() {
   fn add(seen: Observation) {
     logbook.add([seen])
     toasts.show("Logged {seen.name()}.", kind: :success, duration: 2s)
-    @draft = Draft { star: seen.star }
+    @new_draft = Draft { star: seen.star }
     Window.focus("new-time")
   }
 
   <section class="panel" id="add" aria-labelledby="add-title">
     <header><h2 id="add-title">"Add an observation"</h2></header>
-    <Composer id="new" draft={edit @draft}>
-      <ObservationForm id="new-time" draft={edit @draft} original={none} on.finish={add(value)}>
+    <Composer id="new" draft={edit @new_draft}>
+      <ObservationForm id="new-time" draft={edit @new_draft} original={none} on.finish={add(value)}>
         <button class="primary"><Icon name={icons.plus}/>"Add to the log"</button>
       </ObservationForm>
     </Composer>

@@ -11,3 +11,4 @@ h3::before { content: ""; flex: none; width: 0.6rem; height: 0.6rem; border-radi
 .impossible h3::before { background: var(--trouble); }
 .finding :global(p) { color: #c3cbe3; }
 .fixes { display: flex; flex-wrap: wrap; gap: 0.4rem; margin-top: 0.15rem; }
+.fixes :global(.ghost) { box-shadow: inset 0 0 0 1px #2f3d69; }

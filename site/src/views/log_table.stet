@@ -5,10 +5,8 @@ import extra/data_table
 import widgets/toasts
 import ../logbook
 import ../rules/clock
-import ../rules/magnitude
 import ../rules/night { Entry, Night }
 import ../rules/series { series_of }
-import ../rules/sighting { Reading }
 import ../rules/standing { Standing, standing_of }
 import ./composer
 
@@ -70,18 +68,12 @@ view Cell(entry: Entry, standing: Standing, field: Str) {
       {seen.sighting.letters().map(letter => seen.star.label_of(letter)).join(", ")}
     </span>
     "reading" => <strong class="reading" class.struck={entry.is_set_aside}>
-      {reading_text(entry.reading())}
+      {entry.reading()?.text() else "none"}
     </strong>
     "julian" => <span class="julian">"{clock.julian_date(logbook.current.instant_of(entry))}"</span>
     "standing" => <span class="standing status {standing.tone}">{standing.label}</span>
     else => <Actions entry={entry}/>
   }
-}
-
-table reading_text(reading: Reading?) -> Text {
-  some(:estimate(estimate)) => "{estimate}"
-  some(:limit(limit))       => "<{magnitude.in_tenths(limit)}"
-  none                      => "none"
 }
 
 view Actions(entry: Entry) {

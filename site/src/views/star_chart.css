@@ -18,6 +18,17 @@ svg { display: block; width: 100%; transition: clip-path 0.4s; clip-path: circle
 .compass { fill: #7f8db8; font-size: 12px; text-anchor: middle; }
 .link { stroke: var(--star); stroke-dasharray: 3 4; opacity: 0.7; }
 .variable-ring { fill: #0e1839; stroke: var(--star); stroke-width: 1.5; }
+.suspect, .lookalike { fill: none; stroke: var(--trouble); stroke-width: 1.5; }
+.lookalike { stroke-dasharray: 3 3; }
+
+.lookalike-label {
+  fill: var(--trouble);
+  stroke: var(--sky);
+  stroke-width: 5;
+  paint-order: stroke;
+  font-size: 13px;
+  text-anchor: middle;
+}
 
 .neighbor {
   position: absolute;

@@ -1,7 +1,9 @@
 // A variable's chart, on which its neighbors can be chosen. It can also show the same field as an
 // eyepiece would, so that someone with no notebook has a sky to practice on.
 import ../logbook
+import ../rules/blame { Cause }
 import ../rules/chart { Letter, Spot, Star, chart_size }
+import ../rules/checks
 import ../rules/clock
 import ../rules/draft { Draft }
 import ../rules/magnitude { Magnitude }
@@ -12,6 +14,7 @@ pub view StarChart(draft: Draft, on.choose: Letter) {
 
   live star = draft.star
   live unlettered = sky.unlettered(@star)
+  live suspicions = checks.suspicions(logbook.findings, @star)
   live time = clock.parse_time(draft.time) else 0
   live variable = if @is_eyepiece {
     sky.in_eyepiece(@star, clock.instant_of(logbook.current.evening, @time, logbook.current.offset))
@@ -36,6 +39,9 @@ pub view StarChart(draft: Draft, on.choose: Letter) {
         }
         for i, spot in @unlettered key i { <Dot star={@star} spot={spot}/> }
         for letter in Letter.all { <Dot star={@star} spot={chart.neighbor(@star, letter)}/> }
+        if not @is_eyepiece {
+          for i, cause in @suspicions key i { <Suspect star={@star} cause={cause}/> }
+        }
         <circle class="variable-ring" cx={middle} cy={middle} r="15"/>
         if @variable is some(brightness) {
           <circle
@@ -85,6 +91,23 @@ fn estimate_in(draft: Draft) -> Magnitude? {
 
 view Dot(star: Star, spot: Spot) {
   <circle class="dot" cx={spot.x} cy={spot.y} r={sky.dot_radius(star, spot.magnitude)}/>
+}
+
+// Rings the neighbor that the checks suspect, and the star that may have been taken for it.
+view Suspect(star: Star, cause: Cause) {
+  spot = chart.neighbor(star, cause.neighbor() else return)
+
+  <circle class="suspect" cx={spot.x} cy={spot.y} r="12"/>
+  if cause is :lookalike(_, other) {
+    <circle class="lookalike" cx={other.x} cy={other.y} r="12"/>
+    <text
+      class="lookalike-label"
+      x={other.x}
+      y={if other.y < spot.y { other.y - 19 } else { other.y + 28 }}
+    >
+      "{magnitude.in_tenths(other.magnitude)}, this one?"
+    </text>
+  }
 }
 
 view NeighborButton(star: Star, letter: Letter, is_chosen: Bool, on.choose) {
