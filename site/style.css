@@ -75,7 +75,7 @@ h1, h2 { font-family: var(--font-heading); font-weight: 400; letter-spacing: 0; 
   .desk > #checks {
     position: sticky;
     top: 4.25rem;
-    grid-area: 1 / 2 / span 3;
+    grid-area: 1 / 2 / span 4;
     align-self: start;
     max-height: calc(100dvh - 5.25rem);
     overflow-y: auto;
@@ -108,4 +108,3 @@ h1, h2 { font-family: var(--font-heading); font-weight: 400; letter-spacing: 0; 
 
 .wide-dialog { width: min(56rem, 100vw - 1rem); max-width: none; }
 
-#log { --background: var(--card); }

@@ -11,6 +11,7 @@ import ./views/checks_panel { ChecksPanel }
 import ./views/composer { AddPanel, CorrectionDialog }
 import ./views/log_table { LogTable }
 import ./views/night_header { NightHeader }
+import ./views/night_plot { NightPlot }
 import ./views/report_sheet { ReportSheet }
 
 const config = site.Config { base: "./" }
@@ -59,6 +60,7 @@ view Page() {
       <div class="desk">
         <AddPanel/>
         <ChecksPanel/>
+        <NightPlot/>
         <LogTable/>
         <ReportSheet/>
       </div>

@@ -30,7 +30,6 @@ pub view LogTable() {
     data_table.column("instant", "Time", cell_class: "card-top"),
     data_table.column("star", "Star", cell_class: "card-top"),
     data_table.column("sighting", "As written", has_data: false),
-    data_table.column("neighbors", "Neighbors", has_data: false),
     data_table.column("reading", "Magnitude", numeric: true, has_data: false),
     data_table.column("julian", "Julian date", numeric: true, has_data: false),
     data_table.column("standing", "Check"),
@@ -61,11 +60,11 @@ view Cell(entry: Entry, standing: Standing, field: Str) {
   match field {
     "instant" => <span class="time">{clock.time_text(seen.time)}</span>
     "star" => <span class="star" data-star={seen.star.name}>{seen.star.title}</span>
-    "sighting" => <span class="notation" class.struck={entry.is_set_aside}>
-      {seen.sighting.notation()}
-    </span>
-    "neighbors" => <span class="neighbors muted">
-      {seen.sighting.letters().map(letter => seen.star.label_of(letter)).join(", ")}
+    "sighting" => <span class="sighting">
+      <span class="notation" class.struck={entry.is_set_aside}>{seen.sighting.notation()}</span>
+      <small class="neighbors muted">
+        {seen.sighting.letters().map(letter => seen.star.label_of(letter)).join(", ")}
+      </small>
     </span>
     "reading" => <strong class="reading" class.struck={entry.is_set_aside}>
       {entry.reading()?.text() else "none"}
