@@ -2,13 +2,32 @@
 import ./chart { Letter, Star }
 import ./clock
 import ./magnitude
-import ./night { Observation }
+import ./night { Night, Observation }
 import ./sighting { Comparison, Sighting }
 
 pub table Misread | advice: Str {
   star            | "Begin with a star: R Luc, W Fus, U Lut or SS Ard."
   time            | "After the star, give a time such as 23:40."
   sighting        | "End with a comparison such as B(3)V(2)D, or a limit such as <E."
+}
+
+// What a page of lines holds. Each line that can't be read is listed by its number.
+pub data Page { observations: List<Observation> = [], misread: List<(Int, Misread)> = [] }
+
+// Blank lines are skipped, and so are lines that repeat another or are in the log already.
+pub fn parse_page(text: Str, night: Night) -> Page {
+  var page = Page {}
+  for index, line in text.lines() {
+    if line.is_blank() { continue }
+    seen = parse_line(line) catch problem {
+      page.misread.push((index + 1, problem))
+      continue
+    }
+
+    if not night.has(seen) and not page.observations.has(seen) { page.observations.push(seen) }
+  }
+
+  page
 }
 
 // Case and spaces don't matter, and the brackets can be left out.

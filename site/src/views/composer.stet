@@ -7,6 +7,7 @@ import ../logbook
 import ../rules/chart { Star }
 import ../rules/draft { Draft, draft_of }
 import ../rules/night { Entry, Observation }
+import ./notebook_dialog { NotebookButton }
 import ./observation_form { ObservationForm }
 import ./star_chart { StarChart }
 
@@ -29,7 +30,10 @@ pub view AddPanel() {
   }
 
   <section class="panel" id="add" aria-labelledby="add-title">
-    <header><h2 id="add-title">"Add an observation"</h2></header>
+    <header>
+      <h2 id="add-title">"Add an observation"</h2>
+      <NotebookButton/>
+    </header>
     <Composer id="new" draft={edit @new_draft}>
       <ObservationForm id="new-time" draft={edit @new_draft} original={none} on.finish={add(value)}>
         <button class="primary"><Icon name={icons.plus}/>"Add to the log"</button>
