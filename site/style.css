@@ -63,7 +63,7 @@ h1, h2 { font-family: var(--font-heading); font-weight: 400; letter-spacing: 0; 
 .top-bar .name { display: flex; flex: 1; align-items: center; gap: 0.6rem; font: 1.1rem/1.1 var(--font-heading); }
 .top-bar .name svg { flex: none; color: var(--primary); }
 
-.example { margin: 0; color: var(--muted-foreground); }
+.introduction { margin: 0; color: var(--muted-foreground); }
 
 /* On a wide screen, the checks stay in view beside whatever is being worked on. */
 .desk { display: grid; grid-template-columns: minmax(0, 1fr); gap: 1rem; }
@@ -108,3 +108,11 @@ h1, h2 { font-family: var(--font-heading); font-weight: 400; letter-spacing: 0; 
 
 .wide-dialog { width: min(56rem, 100vw - 1rem); max-width: none; }
 
+
+/* On paper, the report is all that's wanted. */
+@media print {
+  :root, .page.dark { color-scheme: light; --background: #fff; }
+  .page { min-height: 0; background: none; }
+  .top-bar, .page > main > :not(.desk), .desk > :not(#report), #report > :not(.paper) { display: none; }
+  #report, #report .paper { padding: 0; border: 0; background: none; font-size: 9pt; }
+}

@@ -26,8 +26,7 @@ const commands: List<shortcuts.Command<Shortcut>> = [
 action ask_for_new_night() {
   skip if running
 
-  has_own_work = not logbook.is_example and not logbook.current.entries.is_empty()
-  if has_own_work {
+  if logbook.has_own_entries {
     detail = "This clears the log, so download its report first if you haven't."
     if not await dialog.confirm(
       "Start a new night?",
@@ -56,7 +55,7 @@ view Page() {
     <TopBar/>
     <main>
       <NightHeader/>
-      if logbook.is_example { <ExampleNotice/> }
+      <Introduction/>
       <div class="desk">
         <AddPanel/>
         <ChecksPanel/>
@@ -97,10 +96,22 @@ view TopBar() {
   </header>
 }
 
-view ExampleNotice() {
-  <p class="example">
-    "This is an example, typed at three in the morning with three mistakes in it. Mend them under Checks, or "
-    <button class="link" on.click={logbook.start_new_night()}>"start your own night"</button>
-    "."
-  </p>
+view Introduction() {
+  if logbook.is_unreadable {
+    <p class="alert danger" role="alert">"The night that this browser saved couldn't be read."</p>
+  }
+  if logbook.is_example {
+    <p class="introduction">
+      "Judge a changing star between two steady neighbors, and this works out its brightness. "
+      "The example below hides three mistakes. Mend them under Checks, or "
+      <button class="link" on.click={ask_for_new_night()}>"start your own night"</button>
+      "."
+    </p>
+  } else if logbook.current.entries.is_empty() {
+    <p class="introduction">
+      "Nothing to type up? Press Eyepiece under a chart to practice, or "
+      <button class="link" on.click={logbook.show_example()}>"open the example night"</button>
+      "."
+    </p>
+  }
 }

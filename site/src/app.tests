@@ -1,4 +1,5 @@
 import test_tabs { css, open_blank_tab, open_tab, wait }
+import ./views/helpers { findings, log_limit, open_new_night }
 
 with test_tabs
 
@@ -70,4 +71,68 @@ test "one tab can't undo over another's work" {
   second.type("Your clock", "UTC+3")
   expect first.value("Your clock") == "180" and second.value("Evening of") == "2026-12-11"
   expect first.is_disabled("Undo")
+}
+
+test "mending the example's three mistakes gives a clean report" {
+  tab = open_tab("/")
+  expect tab.is_visible("3 checks are still open.")
+  tab.click("Move to 11–12 December 2026")
+  tab.click("Mirror it: D(3)V(2)E = 10.20")
+  expect tab.is_visible("1 check is still open.")
+  tab.click("Set aside 1 look with C")
+  expect findings(tab).is_empty() and not tab.has_text(css("#report"), "still open")
+  tab.click("Copy")
+  expect (tab.copied() else "").lines()[4..16] == [
+    "Star    Julian date   UT                Mag    N  Neighbors  Remarks",
+    "W Fus   2461386.3458  2026-12-11 20:18  7.0    2  ACD",
+    "U Lut   2461386.3611  2026-12-11 20:40  8.6    1  AB",
+    "U Lut   2461386.4063  2026-12-11 21:45  9.4    1  BD",
+    "U Lut   2461386.4410  2026-12-11 22:35  10.2   1  DE",
+    "R Luc   2461386.4563  2026-12-11 22:57  10.2   2  DEF",
+    "U Lut   2461386.4757  2026-12-11 23:25  10.6   1  EF",
+    "U Lut   2461386.5174  2026-12-12 00:25  10.2   1  DE",
+    "U Lut   2461386.5556  2026-12-12 01:20  9.2    1  BD",
+    "SS Ard  2461386.5694  2026-12-12 01:40  <13.4  1  F          not seen",
+    "",
+    "Left out: 1 of 13 entries in the log.",
+  ]
+}
+
+test "the example can only be opened over an empty log" {
+  tab = open_new_night()
+  log_limit(tab, "SS Ard", "02:30", "F 13.4")
+  expect not tab.is_visible("open the example night")
+  tab.click("Undo")
+  tab.click("open the example night")
+  expect findings(tab).size == 3
+}
+
+test "an entry that was added to the example isn't cleared without asking" {
+  tab = open_tab("/")
+  log_limit(tab, "SS Ard", "02:30", "F 13.4")
+  tab.click("start your own night")
+  expect tab.is_visible("Start a new night?")
+}
+
+test "a saved night that's damaged is reported" {
+  tab = open_tab("/")
+  tab.store(:local, "night", "\{")
+  tab.reload()
+  expect tab.is_visible("The night that this browser saved couldn't be read.")
+}
+
+test "the page fits its window" {
+  (width, height) = each((360, 740), (820, 1100), (1200, 800))
+  tab = open_tab("/")
+  tab.resize(width, height)
+  expect not tab.overflows_horizontally(css("html"))
+  button = tab.bounding_box("Remove W Fus at 21:15")
+  log = tab.bounding_box(css("#log"))
+  expect button.x + button.width <= log.x + log.width
+}
+
+test "nothing that's clicked or typed at random breaks the page" {
+  set_time_limit(120s)
+  tab = open_tab("/")
+  tab.run_random_steps(120)
 }

@@ -14,17 +14,22 @@ Saved is Json
 var history = undo.History<Saved>.new(max_steps: 200)
 
 // Undoing after another tab's change would erase that change.
-live store = storage.slot("night", example(), on.outside_change: @history.clear())
+live store = storage.slot("night", first_visit(), on.outside_change: @history.clear())
 live saved_observer = storage.slot("observer", Text(""))
 
 pub live current = @store.value.night
 pub live findings = checks.open_findings(@current)
 pub live is_example = @store.value.is_example
+pub live is_unreadable = @store.is_unreadable
 pub live observer = @saved_observer.value
 pub live can_undo = @history.can_undo()
 pub live can_redo = @history.can_redo()
 
-fn example() -> Saved { Saved { night: example_night(), is_example: true } }
+// The example's own entries were all typed on its night, so any others are the observer's.
+pub live has_own_entries =
+  @current.entries.any(entry => not @is_example or entry.typed_at != example.typed_at())
+
+fn first_visit() -> Saved { Saved { night: example_night(), is_example: true } }
 
 fn change(make_change: pure fn(edit Night)) {
   before = copy @store.value
@@ -41,7 +46,7 @@ pub fn start_new_night() {
   replace_with(Saved { night: device.new_night(), is_example: false })
 }
 
-pub fn show_example() { replace_with(example()) }
+pub fn show_example() { replace_with(first_visit()) }
 
 // A night that's on the device's clock stays on it, which matters if summer time lies between.
 pub fn move_to(evening: Evening) {

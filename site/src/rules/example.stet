@@ -21,12 +21,14 @@ const lines: List<Text> = [
   "SS Ard 02:40 <F",
 ]
 
+const offset = 60
+
+pub fn typed_at() -> clock.Instant { clock.instant_of(december(11), 3 * 60 + 5, offset) }
+
 pub fn example_night() -> Night {
-  offset = 60
-  typed_at = clock.instant_of(december(11), 3 * 60 + 5, offset)
   var night = Night(december(10), offset)
   for line in lines {
-    night.add(notebook.parse_line(line) catch _ { panic("the example has a bad line") }, typed_at)
+    night.add(notebook.parse_line(line) catch _ { panic("the example has a bad line") }, typed_at())
   }
 
   night

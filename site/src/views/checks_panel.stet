@@ -49,7 +49,7 @@ view NothingFound() {
   <dl class="about">
     <dt>"Misidentified stars"</dt>
     <dd>
-      "Compare a star two or three times within a few minutes, using different neighbors. If the estimates disagree, you'll see which neighbor is to blame."
+      "Compare a star two or three times within a few minutes, using different neighbors. If the estimates disagree, you'll see which neighbor is most likely mistaken."
     </dd>
     <dt>"Reversed scales"</dt>
     <dd>

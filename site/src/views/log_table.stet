@@ -31,7 +31,13 @@ pub view LogTable() {
     data_table.column("star", "Star", cell_class: "card-top"),
     data_table.column("sighting", "As written", has_data: false),
     data_table.column("reading", "Magnitude", numeric: true, has_data: false),
-    data_table.column("julian", "Julian date", numeric: true, has_data: false),
+    data_table.column(
+      "julian",
+      "Julian date",
+      numeric: true,
+      cell_class: "wide-only",
+      has_data: false,
+    ),
     data_table.column("standing", "Check"),
     data_table.actions_column("Actions", width: 132),
   ]

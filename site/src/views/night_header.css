@@ -13,6 +13,6 @@ h1 { margin: 0; font-size: clamp(1.7rem, 4vw, 2.3rem); line-height: 1.1; }
 .fields { display: grid; grid-template-columns: 10rem 8rem 12rem; gap: 0.75rem; }
 
 @media (width < 36rem) {
-  .fields { flex: 1; grid-template-columns: 1fr 1fr; }
+  .fields { flex: 1 0 100%; grid-template-columns: 1fr 1fr; }
   .fields > :last-child { grid-column: 1 / -1; }
 }

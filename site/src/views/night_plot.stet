@@ -58,9 +58,9 @@ view DayCount(span: Span) {
   </div>
 }
 
-// A narrow screen only has room for every third label, counting from midnight.
+// A narrow screen only has room for three or so labels, counting from midnight.
 fn is_minor(minute: Int, span: Span) -> Bool {
-  (minute - clock.minutes_a_day) % (3 * span.tick_step()) != 0
+  (minute - clock.minutes_a_day) % (span.ticks().size.ceil_div(3) * span.tick_step()) != 0
 }
 
 view Lane(star: Star, span: Span) {

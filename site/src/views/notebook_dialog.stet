@@ -46,8 +46,8 @@ view NotebookDialog(edit text: Text, on.close) {
         ></textarea>
       </label>
       <p class="muted">
-        "B(3)V(2)D puts the variable three steps below B and two above D. <E means that it was "
-        "fainter than E. Lines that are already in the log are skipped."
+        "B(3)V(2)D means three steps fainter than B, and two brighter than D. <E means that it "
+        "wasn't seen, though E was. Lines that are already in the log are skipped."
       </p>
       <ul class="misread" aria-live="polite">
         for (number, problem) in @page.misread key number {

@@ -7,7 +7,7 @@ footer { display: flex; justify-content: end; gap: 0.5rem; margin: 0; padding: 0
 .when { margin: -0.3rem 0 0; color: var(--muted-foreground); font-size: 0.82rem; }
 .problem { margin: 0; color: var(--trouble); }
 
-.ruler { --thumb: 22px; display: flex; align-items: center; gap: 0.4rem; padding-inline: 0.4rem; }
+.ruler { --thumb: 22px; --primary: var(--star); display: flex; align-items: center; gap: 0.4rem; padding-inline: 0.4rem; }
 .end-star { flex: none; width: 7px; height: 7px; border-radius: 50%; background: #fff; }
 .end-star.bright { width: 16px; height: 16px; box-shadow: 0 0 12px #fff9; }
 
@@ -28,18 +28,18 @@ footer { display: flex; justify-content: end; gap: 0.5rem; margin: 0; padding: 0
   width: var(--thumb);
   height: var(--thumb);
   appearance: none;
-  border: 2px solid var(--star);
+  border: 0;
   border-radius: 50%;
-  background: radial-gradient(circle, var(--star) 4px, var(--card) 5px);
+  background: var(--star);
 }
 
 .ruler input::-moz-range-thumb {
   box-sizing: border-box;
   width: var(--thumb);
   height: var(--thumb);
-  border: 2px solid var(--star);
+  border: 0;
   border-radius: 50%;
-  background: radial-gradient(circle, var(--star) 4px, var(--card) 5px);
+  background: var(--star);
 }
 
 .preview {

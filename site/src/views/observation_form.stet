@@ -112,7 +112,9 @@ view Preview(draft: Draft) {
         none => <span class="problem">"Reversed. The smaller number is the brighter star."</span>
       }
     } else if draft.was_seen {
-      <span class="muted">"Choose two neighbors, and place the star between them."</span>
+      <span class="muted">
+        "Choose a brighter and a fainter neighbor on the chart, and slide the star between them."
+      </span>
     } else {
       <span class="muted">
         "A star that wasn't seen gets a limit, and never enters an average."

@@ -35,6 +35,14 @@ pub view ReportSheet() {
         </button>
       </div>
     </header>
+    if not logbook.findings.is_empty() {
+      <p class="muted">
+        <a href="#checks">
+          "{logbook.findings.size.with_noun("check is", "checks are")} still open."
+        </a>
+        " What's doubtful is marked below, and what's impossible is left out."
+      </p>
+    }
     <pre class="paper" tabindex="0">{@text}</pre>
   </section>
 }

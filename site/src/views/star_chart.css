@@ -3,6 +3,7 @@ figcaption { display: flex; align-items: center; justify-content: space-between;
 figcaption strong { display: block; color: var(--star); font: italic 1.15rem var(--font-heading); }
 figcaption small { display: block; color: var(--muted-foreground); font-size: 0.82rem; }
 figcaption button { flex: none; }
+figcaption button[aria-pressed="true"] { background: var(--star); color: var(--sky); }
 
 .field {
   position: relative;
@@ -15,7 +16,7 @@ svg { display: block; width: 100%; transition: clip-path 0.4s; clip-path: circle
 .variable { fill: var(--star); }
 .rim, .grid { fill: none; stroke: #2a3866; }
 .grid { stroke-dasharray: 2 5; }
-.compass { fill: #7f8db8; font-size: 12px; text-anchor: middle; }
+.compass { fill: #7f8db8; font: italic 13px var(--font-heading); text-anchor: middle; }
 .link { stroke: var(--star); stroke-dasharray: 3 4; opacity: 0.7; }
 .variable-ring { fill: #0e1839; stroke: var(--star); stroke-width: 1.5; }
 .suspect, .lookalike { fill: none; stroke: var(--trouble); stroke-width: 1.5; }

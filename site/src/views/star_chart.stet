@@ -31,8 +31,8 @@ pub view StarChart(draft: Draft, on.choose: Letter) {
       >
         <circle class="rim" cx={middle} cy={middle} r={middle - 8}/>
         <circle class="grid" cx={middle} cy={middle} r={middle / 2 - 4}/>
-        <text class="compass" x={middle} y="26">"N"</text>
-        <text class="compass" x="22" y={middle + 4}>"E"</text>
+        <text class="compass" x={middle} y="26">"north"</text>
+        <text class="compass" x="28" y={middle + 4}>"east"</text>
         for i, letter in draft.chosen() key i {
           spot = chart.neighbor(@star, letter)
           <line class="link" x1={middle} y1={middle} x2={spot.x} y2={spot.y}/>
