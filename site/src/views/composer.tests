@@ -117,3 +117,12 @@ test "a correction isn't saved over another tab's change" {
   expect first.has_text(css(".toasts"), "Nothing was saved")
   expect first.count(css("#log .time")) == 12
 }
+
+test "an old refusal doesn't come back when the form is cleared" {
+  tab = open_new_night()
+  tab.click("Add to the log")
+  expect tab.count(css("form .problem")) == 1
+  fill_in(tab, "22:00", "B 8.1", "D 9.8")
+  tab.click("Add to the log")
+  expect tab.count(css("form .problem")) == 0
+}

@@ -23,6 +23,7 @@ pub view ObservationForm(
       return
     }
 
+    @refusal = none
     on.finish(seen)
   }
 
