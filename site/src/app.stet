@@ -6,6 +6,7 @@ import widgets/dialog
 import widgets/shortcuts
 import widgets/toasts
 import widgets/tooltips
+import ./device
 import ./logbook
 import ./views/checks_panel { ChecksPanel }
 import ./views/composer { AddPanel, CorrectionDialog }
@@ -111,6 +112,28 @@ view Introduction() {
     <p class="introduction">
       "Nothing to type up? Press Eyepiece under a chart to practice, or "
       <button class="link" on.click={logbook.show_example()}>"open the example night"</button>
+      "."
+    </p>
+  } else {
+    <OldLogNotice/>
+  }
+}
+
+// Someone who comes back another night could easily type into the last one's log.
+view OldLogNotice() {
+  var now = device.now()
+
+  task keep_time {
+    loop {
+      await sleep(10m)
+      @now = device.now()
+    }
+  }
+
+  if logbook.current.entries.all(entry => @now - entry.typed_at > 12 * 60) {
+    <p class="introduction">
+      "This log is from an earlier sitting. If you've been out again since, "
+      <button class="link" on.click={ask_for_new_night()}>"start a new night"</button>
       "."
     </p>
   }

@@ -114,6 +114,17 @@ test "an entry that was added to the example isn't cleared without asking" {
   expect tab.is_visible("Start a new night?")
 }
 
+test "someone who comes back to a log the next day is reminded to start a new night" {
+  tab = open_new_night()
+  log_limit(tab, "SS Ard", "02:30", "F 13.4")
+  wait(11h)
+  expect not tab.is_visible("start a new night")
+  wait(2h)
+  tab.click("start a new night")
+  tab.click("Clear the log")
+  expect tab.texts(css("h1")) == ["1–2 March 2027"]
+}
+
 test "a saved night that's damaged is reported" {
   tab = open_tab("/")
   tab.store(:local, "night", "\{")
