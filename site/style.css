@@ -2,22 +2,22 @@
 
 @palette { color: #f0b95e; gray: cool }
 
-/* The page is always dark, since it's read in the middle of the night. */
+/* The screen is always dark, since it's read in the middle of the night. The light colors are for paper. */
 :root, .page.dark {
   color-scheme: dark;
   --font-heading: "Iowan Old Style", "Palatino Linotype", Palatino, Georgia, "Liberation Serif", serif;
   --font-size: 15px;
   --radius: 8px;
-  --background: #0a0f1e;
-  --card: #111930;
-  --popover: #151e39;
-  --muted: #1a2442;
-  --secondary: #232f56;
-  --accent: #232f56;
-  --input: #5f6c98;
-  --border: #243052;
-  --foreground: #e9ecf6;
-  --muted-foreground: #9da9c9;
+  --background: light-dark(#fff, #0a0f1e);
+  --card: light-dark(#fff, #111930);
+  --popover: light-dark(#fff, #151e39);
+  --muted: light-dark(#f5f6fa, #1a2442);
+  --secondary: light-dark(#f0f2f7, #232f56);
+  --accent: light-dark(#eceef5, #232f56);
+  --input: #6f7ca8;
+  --border: light-dark(#d8dcea, #243052);
+  --foreground: light-dark(#11151f, #e9ecf6);
+  --muted-foreground: light-dark(#4d5670, #9da9c9);
   --sky: #060a17;
   --trouble: #ff8f80;
   --good: #7fd9ab;
@@ -64,6 +64,7 @@ h1, h2 { font-family: var(--font-heading); font-weight: 400; letter-spacing: 0; 
 .top-bar .name svg { flex: none; color: var(--primary); }
 
 .introduction { margin: 0; color: var(--muted-foreground); }
+.reminder { padding: 0.7rem 1rem; border-radius: var(--radius); background: var(--secondary); color: inherit; }
 
 /* On a wide screen, the checks stay in view beside whatever is being worked on. */
 .desk { display: grid; grid-template-columns: minmax(0, 1fr); gap: 1rem; }
@@ -111,7 +112,7 @@ h1, h2 { font-family: var(--font-heading); font-weight: 400; letter-spacing: 0; 
 
 /* On paper, the report is all that's wanted. */
 @media print {
-  :root, .page.dark { color-scheme: light; --background: #fff; }
+  :root, .page.dark { color-scheme: light; }
   .page { min-height: 0; background: none; }
   .top-bar, .page > main > :not(.desk), .desk > :not(#report), #report > :not(.paper) { display: none; }
   #report, #report .paper { padding: 0; border: 0; background: none; font-size: 9pt; }

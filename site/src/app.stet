@@ -131,7 +131,7 @@ view OldLogNotice() {
   }
 
   if logbook.current.entries.all(entry => @now - entry.typed_at > 12 * 60) {
-    <p class="introduction">
+    <p class="introduction reminder">
       "This log is from an earlier sitting. If you've been out again since, "
       <button class="link" on.click={ask_for_new_night()}>"start a new night"</button>
       "."
