@@ -97,6 +97,12 @@ pub fn Look.was_seen(self) -> Bool { @reading is :estimate(_) }
 pub fn outcome_of(looks: [Look]) -> Outcome {
   require not looks.is_empty()
   claim (result.reading is :estimate(_)) == looks.any(look => look.reading is :estimate(_))
+  claim if result.reading is :estimate(mean) {
+    estimates = looks.filter(look => look.reading is :estimate(_))
+    result.count == estimates.size
+      and mean == magnitude.average(estimates.map(look => look.reading.magnitude()))
+  }
+
   claim if result.reading is :limit(limit) {
     (any look in looks {
       look.reading == result.reading and look.instant == result.instant
