@@ -12,8 +12,8 @@
   --card: light-dark(#fff, #111930);
   --popover: light-dark(#fff, #151e39);
   --muted: light-dark(#f5f6fa, #1a2442);
-  --secondary: light-dark(#f0f2f7, #232f56);
-  --accent: light-dark(#eceef5, #232f56);
+  --secondary: light-dark(#f0f2f7, #212c52);
+  --accent: light-dark(#eceef5, #212c52);
   --input: #6f7ca8;
   --border: light-dark(#d8dcea, #243052);
   --foreground: light-dark(#11151f, #e9ecf6);
