@@ -58,3 +58,8 @@ test "every lookalike on every chart is blamed when a perfect observer uses it" 
     expect caught > 0
   }
 }
+
+test "of two neighbors that would fit, the one that spoils fewer looks comes first" {
+  series = only_series(["W Fus 22:00 C1V3D", "W Fus 22:03 C1V9F", "W Fus 22:06 A2V3D"])
+  expect causes_of(series).filter_map(cause => cause.neighbor())[..2] == [:a, :c]
+}

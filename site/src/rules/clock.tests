@@ -51,3 +51,8 @@ expect offset_text(0) == "UTC" and offset_text(345) == "UTC+5:45" and offset_tex
 expect night_text(evening("2026-12-11")) == "11–12 December 2026"
 expect night_text(evening("2026-11-30")) == "30 November – 1 December 2026"
 expect night_text(evening("2026-12-31")) == "31 December 2026 – 1 January 2027"
+
+test "daytime is from 07:00 until 16:00" {
+  expect not is_daytime(6 * 60 + 59) and is_daytime(7 * 60)
+  expect is_daytime(15 * 60 + 59) and not is_daytime(16 * 60)
+}

@@ -41,3 +41,8 @@ test "a time in daylight isn't blamed on the date" {
   expect doubt_about(night_of(["SS Ard 11:30 <F"], typed_at: next_noon() - 9 * 60)) is none
   expect doubt_about(night_of(["W Fus 11:30 E1V1F"], on: "2026-12-11")) is none
 }
+
+test "a night can be typed up within thirty days" {
+  expect doubt_on("2026-12-11", typed_at: next_noon() + 30 * 1440) is none
+  expect doubt_on("2026-12-11", typed_at: next_noon() + 31 * 1440)?.reason == :long_ago(31)
+}

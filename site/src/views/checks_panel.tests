@@ -68,3 +68,16 @@ test "a star that's far from its forecast is questioned, and reported with a rem
   tab.click("It's what I saw")
   expect findings(tab).is_empty() and tab.has_text(css(".paper"), "not seen; forecast 6.9")
 }
+
+test "a reversed entry that's set aside stays in the log" {
+  tab = open_tab("/")
+  tab.click("Set it aside")
+  expect tab.texts(css("#log .standing"))[9] == "Set aside" and findings(tab).size == 2
+}
+
+test "a daytime look that the observer stands by is reported with a remark" {
+  tab = open_new_night()
+  log_limit(tab, "SS Ard", "07:10", "F 13.4")
+  tab.click("It was dark")
+  expect findings(tab).is_empty() and tab.has_text(css(".paper"), "not seen; daytime")
+}

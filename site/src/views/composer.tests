@@ -126,3 +126,9 @@ test "an old refusal doesn't come back when the form is cleared" {
   tab.click("Add to the log")
   expect tab.count(css("form .problem")) == 0
 }
+
+test "the form converts a time by the night's own clock" {
+  tab = open_tab("/")
+  tab.type("Local time", "0:30")
+  expect tab.texts(css(".when")) == ["2026-12-10 23:30 UT · JD 2461385.4792"]
+}

@@ -54,3 +54,12 @@ test "steps that were counted from the wrong end are swapped back" {
   tab.click("Swap the steps: A(1)V(4)D = 6.84")
   expect tab.texts(css("#log .standing"))[..2] == ["Agrees", "Agrees"]
 }
+
+test "every look that used the suspect is set aside" {
+  tab = open_tab("/")
+  tab.click("Type several lines")
+  tab.type("One observation on each line", "R Luc 00:08 C3V7E")
+  tab.click("Add 1 entry")
+  tab.click("Set aside 2 looks with C")
+  expect tab.texts(css("#log .standing"))[5..9] == ["Agrees", "Set aside", "Agrees", "Set aside"]
+}

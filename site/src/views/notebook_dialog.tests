@@ -13,6 +13,8 @@ test "a page of lines is logged in true order, and undone as one step" {
   expect tab.texts(css("#log .reading")) == ["9.12", "<12.8"]
   tab.click("Undo")
   expect tab.count(css("#log .reading")) == 0
+  tab.click("Type several lines")
+  expect tab.value(field) == ""
 }
 
 test "nothing is logged until every line can be read, and closing keeps the text" {

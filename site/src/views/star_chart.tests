@@ -55,3 +55,11 @@ test "the eyepiece shows the sky at the time that's typed" {
   tab.focus("Local time")
   expect variable_radius(tab) is not none
 }
+
+test "a neighbor's button lies over its star" {
+  tab = open_tab("/")
+  (chart, button) = (tab.bounding_box(css(".field")), tab.bounding_box("Neighbor C 8.9"))
+  x = (button.x + button.width / 2.0 - chart.x) * 400.0 / chart.width
+  y = (button.y + button.height / 2.0 - chart.y) * 400.0 / chart.height
+  expect (x.round(), y.round()) == (112.0, 252.0)
+}
