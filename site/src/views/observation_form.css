@@ -7,7 +7,7 @@ footer { display: flex; justify-content: end; gap: 0.5rem; margin: 0; padding: 0
 .when { margin: -0.3rem 0 0; color: var(--muted-foreground); font-size: 0.82rem; }
 .problem { margin: 0; color: var(--trouble); }
 
-.ruler { --thumb: 22px; --primary: var(--star); display: flex; align-items: center; gap: 0.4rem; padding-inline: 0.4rem; }
+.ruler { --thumb: 22px; display: flex; align-items: center; gap: 0.4rem; padding-inline: 0.4rem; }
 .end-star { flex: none; width: 7px; height: 7px; border-radius: 50%; background: #fff; }
 .end-star.bright { width: 16px; height: 16px; box-shadow: 0 0 12px #fff9; }
 
@@ -17,6 +17,8 @@ footer { display: flex; justify-content: end; gap: 0.5rem; margin: 0; padding: 0
   min-width: 0;
   height: 2.2rem;
   appearance: none;
+  color: var(--star);
+  accent-color: var(--star);
   cursor: pointer;
   background:
     linear-gradient(#5b6894 0 0) center / calc(100% - var(--thumb)) 1px no-repeat,
@@ -29,6 +31,7 @@ footer { display: flex; justify-content: end; gap: 0.5rem; margin: 0; padding: 0
   height: var(--thumb);
   appearance: none;
   border: 0;
+  box-shadow: 0 0 10px var(--star);
   border-radius: 50%;
   background: var(--star);
 }
@@ -38,6 +41,7 @@ footer { display: flex; justify-content: end; gap: 0.5rem; margin: 0; padding: 0
   width: var(--thumb);
   height: var(--thumb);
   border: 0;
+  box-shadow: 0 0 10px var(--star);
   border-radius: 50%;
   background: var(--star);
 }
