@@ -73,7 +73,18 @@ pub fn Night.is_in_future(self, entry: Entry) -> Bool {
   @instant_of(entry) > entry.typed_at + watch_error
 }
 
-pub fn Entry.reading(self) -> Reading? { @seen.sighting.reading(@seen.star) }
+pub fn Entry.reading(self) -> Reading? {
+  // It's read against the chart of the entry's own star.
+  claim match @seen.sighting {
+    :fainter_than(letter) => result == some(Reading.limit(@seen.star.magnitude_of(letter)))
+    :between(comparison) => match comparison.estimate(@seen.star) {
+      some(estimate) => result == some(Reading.estimate(estimate))
+      none => result is none
+    }
+  }
+
+  @seen.sighting.reading(@seen.star)
+}
 
 // The entries in the order that they were seen, however they were typed.
 pub fn Night.in_order(self) -> List<Entry> {

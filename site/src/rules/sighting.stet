@@ -33,12 +33,44 @@ pub fn Comparison.with_neighbors_swapped(self) -> Comparison {
 // The comparison as it reads from right to left.
 pub fn Comparison.mirrored(self) -> Comparison { @with_neighbors_swapped().with_steps_swapped() }
 
+// Both of the mends for a reversed scale give an estimate. Mirroring keeps each count of steps
+// beside its letter, and swapping the letters leaves the counts where they were.
+pub proof fn a_reversed_scale_can_be_mended(reversed: Comparison, star: Star) {
+  require reversed.estimate(star) is none
+
+  spec mirrored = reversed.mirrored()
+  spec swapped = reversed.with_neighbors_swapped()
+  claim mirrored.estimate(star) is not none and swapped.estimate(star) is not none
+  claim mirrored.brighter == reversed.fainter and mirrored.fainter == reversed.brighter
+  claim mirrored.steps.from_brighter == reversed.steps.from_fainter
+  claim mirrored.steps.from_fainter == reversed.steps.from_brighter
+  claim swapped == Comparison { ..mirrored, steps: reversed.steps }
+}
+
 // Gives none if the scale is reversed, so that the "brighter" neighbor is really the fainter.
 pub fn Comparison.estimate(self, star: Star) -> Magnitude? {
   spec brighter = star.magnitude_of(@brighter)
   spec fainter = star.magnitude_of(@fainter)
   claim (result is none) == (brighter > fainter)
   claim if result is some(estimate) { brighter <= estimate <= fainter }
+
+  // It's as far along the gap as the observer's steps from the brighter neighbor say, to the
+  // nearest hundredth.
+  spec total = @steps.from_brighter + @steps.from_fainter
+  spec gap = fainter.units - brighter.units
+  claim if result is some(estimate) {
+    -total <= 2 * ((estimate.units - brighter.units) * total - gap * @steps.from_brighter) <= total
+  }
+
+  // The scale never runs backward: a star that looked nearer to one neighbor isn't put nearer to
+  // the other.
+  claim if result is some(estimate) and @steps.from_brighter < @steps.from_fainter {
+    estimate.units - brighter.units < fainter.units - estimate.units
+  }
+
+  claim if result is some(estimate) and @steps.from_brighter > @steps.from_fainter {
+    estimate.units - brighter.units > fainter.units - estimate.units
+  }
 
   (from, to) = (star.magnitude_of(@brighter), star.magnitude_of(@fainter))
   if from < to { interpolate(from, to, @steps) } else { none }
