@@ -31,16 +31,23 @@ pub fn minute_of_night(clock: ClockTime) -> Int {
 }
 
 pub fn instant_of(evening: Evening, clock: ClockTime, offset: Offset) -> Instant {
+  // The observer's clock showed that time, at some point from the evening's noon until the next.
+  spec local = result + offset - Int(evening.day_number()) * 24 * 60
+  claim 12 * 60 <= local < 36 * 60 and local % (24 * 60) == clock
+
   Int(evening.day_number()) * minutes_a_day + minute_of_night(clock) - offset
 }
 
 // Four decimals are about nine seconds, so each minute gets a date of its own.
 pub fn julian_date(instant: Instant) -> JulianDate {
-  spec error = (result - start_of_1970).units * minutes_a_day - instant * 10_000
-  claim -minutes_a_day <= 2 * error <= minutes_a_day
+  spec error = (result.units - 24_405_875_000) * 24 * 60 - instant * 10_000
+  claim -24 * 60 <= 2 * error <= 24 * 60
 
   start_of_1970 + JulianDate.units((instant * 10_000 + minutes_a_day / 2).floor_div(minutes_a_day))
 }
+
+// How far into the night a time is, as the claims about order count it.
+pub spec fn minutes_after_noon(clock: ClockTime) -> Int { (clock + 12 * 60) % (24 * 60) }
 
 // Whichever minute the night starts at, and however long after it the second look comes.
 pub proof fn later_looks_get_later_dates(

@@ -1,7 +1,7 @@
 // One night's log, as the observer typed it.
 import json { Json }
 import ./chart { Star }
-import ./clock { ClockTime, Evening, Instant, Offset }
+import ./clock { ClockTime, Evening, Instant, Offset, minutes_after_noon }
 import ./sighting { Reading, Sighting }
 
 // A watch may be this many minutes ahead of the computer's clock.
@@ -66,10 +66,15 @@ pub fn Night.entry(self, id: Int) -> Entry? { @entries.first_where(entry => entr
 pub fn Night.has(self, seen: Observation) -> Bool { @entries.any(entry => entry.seen == seen) }
 
 pub fn Night.instant_of(self, entry: Entry) -> Instant {
+  spec evenings_noon = Int(@evening.day_number()) * 24 * 60 + 12 * 60 - @offset
+  claim result == evenings_noon + minutes_after_noon(entry.seen.time)
+
   clock.instant_of(@evening, entry.seen.time, @offset)
 }
 
 pub fn Night.is_in_future(self, entry: Entry) -> Bool {
+  claim result == (@instant_of(entry) - entry.typed_at > 10)
+
   @instant_of(entry) > entry.typed_at + watch_error
 }
 

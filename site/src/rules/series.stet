@@ -1,6 +1,6 @@
 // Repeated looks at one star, which are tested against each other and then reported as one.
 import ./chart { Star }
-import ./clock { Instant }
+import ./clock { Instant, minutes_after_noon }
 import ./magnitude { Magnitude }
 import ./night { Entry, Night }
 import ./sighting { Reading }
@@ -21,9 +21,23 @@ pub fn look_at(night: Night, entry: Entry) -> Look? {
   claim (result is none)
     == (entry.is_set_aside or night.is_in_future(entry) or entry.reading() is none)
   claim if result is some(look) { look.entry == entry and entry.reading() == look.reading }
+  claim if result is some(look) { look.instant == night.instant_of(entry) }
 
   if entry.is_set_aside or night.is_in_future(entry) { return none }
   Look { entry, instant: night.instant_of(entry), reading: try entry.reading() }
+}
+
+// Of two entries, the one that came later in the night has the later Julian date, whichever side of
+// midnight each is on.
+pub proof fn looks_keep_their_true_order(night: Night, earlier: Entry, later: Entry) {
+  spec gap = minutes_after_noon(later.seen.time) - minutes_after_noon(earlier.seen.time)
+
+  require gap > 0
+
+  claim if look_at(night, earlier) is some(first) and look_at(night, later) is some(second) {
+    second.instant - first.instant == gap
+      and clock.julian_date(first.instant) < clock.julian_date(second.instant)
+  }
 }
 
 // Each look joins its star's latest series if that began recently enough, or else starts one.
