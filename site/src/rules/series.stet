@@ -77,7 +77,39 @@ pub fn Series.has_daytime_look(self) -> Bool {
   @looks.any(look => clock.is_daytime(look.entry.seen.time))
 }
 
-pub fn Series.outcome(self) -> Outcome { outcome_of(@looks) }
+// This is what the report prints.
+pub fn Series.outcome(self) -> Outcome {
+  spec estimates = @looks.filter(look => look.reading is :estimate(_))
+  claim if estimates.is_empty() {
+    is_faintest_limit(result, @looks)
+  } else {
+    is_mean(result, estimates)
+  }
+
+  outcome_of(@looks)
+}
+
+// The magnitude is the mean to the nearest tenth, and the time is the mean to the nearest minute.
+pub spec fn is_mean(outcome: Outcome, estimates: [Look]) -> Bool {
+  count = estimates.size
+  :estimate(mean) = outcome.reading else return false
+  magnitude_error = mean.units * count - estimates.sum(look => look.reading.magnitude().units)
+  time_error = outcome.instant * count - estimates.sum(look => Int(look.instant))
+  outcome.count == count
+    and mean.units % 10 == 0
+    and -5 * count < magnitude_error <= 5 * count
+    and -count < 2 * time_error <= count
+}
+
+// It's one of the limits, at the time that it was noted, and no other is fainter.
+pub spec fn is_faintest_limit(outcome: Outcome, limits: [Look]) -> Bool {
+  :limit(faintest) = outcome.reading else return false
+  outcome.count == 1
+    and (any look in limits {
+      look.reading == outcome.reading and look.instant == outcome.instant
+    })
+    and every look in limits { look.reading.magnitude() <= faintest }
+}
 
 // The worst conflict among some readings: two estimates that are far apart, or an estimate that's
 // brighter than a limit that the star was said to be fainter than.
@@ -160,4 +192,18 @@ pub proof fn an_average_stays_between_its_neighbors(
   }
 
   claim star.magnitude_of(brighter) <= magnitude.average(estimates) <= star.magnitude_of(fainter)
+}
+
+// A series is never timed before its first estimate or after its last. One that has only limits is
+// timed among those.
+pub proof fn a_series_is_timed_among_its_looks(series: Series, first: Int, last: Int) {
+  spec estimates = series.looks.filter(look => look.reading is :estimate(_))
+
+  require every look in series.looks {
+    if look.reading is :estimate(_) or estimates.is_empty() { first <= look.instant <= last }
+  }
+
+  claim first <= series.outcome().instant <= last
+
+  proof sum_bounds(estimates, look => Int(look.instant), first, last)
 }

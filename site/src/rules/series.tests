@@ -42,6 +42,11 @@ test "a star that was never seen is fainter than the faintest limit" {
   expect clock.time_text(outcome.instant) == "01:05"
 }
 
+test "of two equal limits, the earlier gives the time" {
+  outcome = only_series(["SS Ard 00:05 <F", "SS Ard 23:55 <F"]).outcome()
+  expect clock.time_text(outcome.instant) == "23:55"
+}
+
 test "estimates agree up to three tenths apart" {
   expect only_series(["R Luc 22:00 C0V1D", "R Luc 22:05 C1V2D"]).agrees()
   expect not only_series(["R Luc 22:00 C0V1D", "R Luc 22:05 C7V13D"]).agrees()

@@ -110,6 +110,8 @@ pub fn Comparison.notation(self) -> Text {
 
 // The number alone, which for a limit isn't the star's brightness.
 pub fn Reading.magnitude(self) -> Magnitude {
+  claim self == :estimate(result) or self == :limit(result)
+
   match self {
     :estimate(number) | :limit(number) => number
   }
