@@ -2,7 +2,7 @@
 import ./chart { Star }
 import ./clock { Instant, minutes_after_noon }
 import ./magnitude { Magnitude }
-import ./night { Entry, Night }
+import ./night { Entry, Night, each_entry_is_there_once }
 import ./sighting { Reading }
 
 // A practiced eye repeats an estimate to about a tenth, so a larger gap than this is a mistake.
@@ -42,14 +42,33 @@ pub proof fn looks_keep_their_true_order(night: Night, earlier: Entry, later: En
 
 // Each look joins its star's latest series if that began recently enough, or else starts one.
 pub fn series_of(night: Night) -> List<Series> {
-  claim every series in result {
-    every look in series.looks { series.would_take(look) }
+  claim every series in result { is_drawn_from(series, night) and are_repeats(series) }
+
+  // No usable entry is lost, or counted twice.
+  claim every entry in night.entries {
+    times_used(entry, result) == if look_at(night, entry) is none { 0 } else { 1 }
+  }
+
+  // Repeats aren't split up: a star's next series begins only once its last one has closed.
+  claim every j in 0..result.size {
+    every i in 0..j { are_apart(result[i], result[j]) }
   }
 
   var found = List<Series>()
-  for entry in night.in_order() {
+  entries = night.in_order()
+  for done, entry in entries {
+    invariant every series in found { is_drawn_from(series, night) and are_repeats(series) }
+    invariant every it: Entry {
+      times_used(it, found)
+        == if look_at(night, it) is none { 0 } else { entries[..done].count_of(it) }
+    }
+
+    invariant every j in 0..found.size {
+      every i in 0..j { are_apart(found[i], found[j]) }
+    }
+
     invariant every series in found {
-      every look in series.looks { series.would_take(look) }
+      every later in entries[done..] { series.looks[0].instant <= night.instant_of(later) }
     }
 
     look = look_at(night, entry) else continue
@@ -60,7 +79,31 @@ pub fn series_of(night: Night) -> List<Series> {
     }
   }
 
+  proof each_entry_is_there_once(night)
   found
+}
+
+// Each look is one of the log's entries, with that entry's own time and reading.
+pub spec fn is_drawn_from(series: Series, night: Night) -> Bool {
+  every look in series.looks {
+    night.entries.has(look.entry) and look_at(night, look.entry) == look
+  }
+}
+
+pub spec fn are_repeats(series: Series) -> Bool {
+  every look in series.looks {
+    look.entry.seen.star == series.star
+      and 0 <= look.instant - series.looks[0].instant <= series.star.repeat_minutes
+  }
+}
+
+pub spec fn times_used(entry: Entry, all_series: [Series]) -> Int {
+  all_series.sum(series => series.looks.count(look => look.entry == entry))
+}
+
+spec fn are_apart(earlier: Series, later: Series) -> Bool {
+  earlier.star != later.star
+    or later.looks[0].instant - earlier.looks[0].instant > earlier.star.repeat_minutes
 }
 
 fn Series.would_take(self, look: Look) -> Bool {
@@ -71,7 +114,16 @@ pub fn Series.entries(self) -> List<Entry> { @looks.map(look => look.entry) }
 
 pub fn Series.readings(self) -> List<Reading> { @looks.map(look => look.reading) }
 
-pub fn Series.agrees(self) -> Bool { mismatch(@readings()) <= tolerance }
+pub fn Series.agrees(self) -> Bool {
+  // No estimate is more than three tenths brighter than another estimate, or than a limit.
+  claim result == every one in @looks {
+    every other in @looks {
+      if one.reading is :estimate(seen) { other.reading.magnitude().units - seen.units <= 30 }
+    }
+  }
+
+  mismatch(@readings()) <= tolerance
+}
 
 pub fn Series.has_daytime_look(self) -> Bool {
   @looks.any(look => clock.is_daytime(look.entry.seen.time))

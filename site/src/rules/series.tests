@@ -10,6 +10,11 @@ test "a series is one star within half an hour, even across midnight" {
   expect ids(night) == [[3, 1], [2], [4]]
 }
 
+test "a limit can be the first look, from which a series' half hour is counted" {
+  night = night_of(["R Luc 22:00 <A", "R Luc 22:25 B3V2D", "R Luc 22:35 B3V2D"])
+  expect ids(night) == [[1, 2], [3]]
+}
+
 test "a star that changes quickly has shorter series" {
   night = night_of(["U Lut 22:00 B3V2D", "U Lut 22:10 B3V2D", "U Lut 22:11 B3V2D"])
   expect ids(night) == [[1, 2], [3]]
