@@ -1,11 +1,11 @@
 // The one report that goes to the association.
 import ./chart { Letter }
 import ./checks
-import ./clock
+import ./clock { minutes_after_noon }
 import ./forecast
 import ./magnitude
 import ./night { Night }
-import ./series { Series, look_at, mismatch, series_of }
+import ./series { Series, are_repeats, is_drawn_from, look_at, mismatch, series_of }
 
 pub const association = "Lamplighters' Variable Star Association"
 
@@ -14,11 +14,63 @@ const headings: List<Text> = ["Star", "Julian date", "UT", "Mag", "N", "Neighbor
 // The report has a line for each series, in the order of the times that it gives for them.
 pub fn lines_of(night: Night) -> List<Series> {
   claim is_permutation(result, series_of(night))
+  claim every line in result { is_drawn_from(line, night) and are_repeats(line) }
   claim every i in 1..result.size {
     result[i - 1].outcome().instant <= result[i].outcome().instant
   }
 
   series_of(night).sorted_by(series => series.outcome().instant)
+}
+
+// If all of one line's looks came before some minute of the night and none of another's did, the
+// first is printed above the second, with an earlier Julian date. That minute may be midnight.
+pub proof fn the_report_keeps_true_order(night: Night, earlier: Int, later: Int, minute: Int) {
+  spec lines = lines_of(night)
+
+  require 0 <= earlier < lines.size and 0 <= later < lines.size
+  require every look in lines[earlier].looks { minutes_after_noon(look.entry.seen.time) < minute }
+  require every look in lines[later].looks { minutes_after_noon(look.entry.seen.time) >= minute }
+
+  claim earlier < later
+  claim clock.julian_date(lines[earlier].outcome().instant)
+    < clock.julian_date(lines[later].outcome().instant)
+
+  noon = Int(night.evening.day_number()) * 24 * 60 + 12 * 60 - night.offset
+  series.a_series_is_timed_among_its_looks(lines[earlier], noon, noon + minute - 1)
+  series.a_series_is_timed_among_its_looks(lines[later], noon + minute, noon + 24 * 60)
+}
+
+// A line's magnitude is never outside the brightest and the faintest of the neighbors that its star
+// was compared with. It's in whole tenths, so printing it doesn't round it again.
+pub proof fn a_line_stays_between_its_neighbors(
+  night: Night,
+  line: Series,
+  brightest: Letter,
+  faintest: Letter,
+) {
+  require lines_of(night).has(line)
+
+  spec from = line.star.magnitude_of(brightest)
+  spec to = line.star.magnitude_of(faintest)
+
+  require every look in line.looks {
+    if look.entry.seen.sighting is :between(comparison) {
+      Int(brightest) <= Int(comparison.brighter) and Int(comparison.fainter) <= Int(faintest)
+    }
+  }
+
+  claim if line.outcome().reading is :estimate(mean) { from <= mean <= to }
+  claim line.outcome().reading.magnitude().units % 10 == 0
+
+  prove is_drawn_from(line, night) and are_repeats(line)
+  prove every look in line.looks { look.entry.reading() == look.reading }
+  prove every look in line.looks {
+    if look.reading is :estimate(estimate) { from <= estimate <= to }
+  }
+
+  prove from.units % 10 == 0 and to.units % 10 == 0
+  estimates = line.looks.filter(look => look.reading is :estimate(_))
+  sum_bounds(estimates, look => look.reading.magnitude().units, from.units, to.units)
 }
 
 pub fn write(night: Night, observer: Str) -> Text {
@@ -51,6 +103,19 @@ fn cells(series: Series) -> List<Text> {
 
 // Observers write "<" for "fainter than", and ":" for "uncertain".
 pub fn magnitude_text(series: Series) -> Text {
+  spec units = series.outcome().reading.magnitude().units
+  spec figure = "{units / 100}.{units / 10 % 10}"
+  claim if units % 10 == 0 {
+    result
+      == if every look in series.looks { look.reading is :limit(_) } {
+        "<{figure}"
+      } else if series.agrees() {
+        figure
+      } else {
+        "{figure}:"
+      }
+  }
+
   match series.outcome().reading {
     :estimate(mean) => magnitude.in_tenths(mean) + (if series.agrees() { "" } else { ":" })
     :limit(limit) => "<{magnitude.in_tenths(limit)}"
