@@ -1,4 +1,8 @@
+import ./chart { Star }
+import ./clock { ClockTime, Evening, Offset }
 import ./helpers { night_of }
+import ./sighting { Sighting }
+import ./notebook
 
 test "the report has a line for each series, in true order" {
   var night = night_of([
@@ -34,3 +38,120 @@ test "the report has a line for each series, in true order" {
 
 expect write(night_of([]), "").contains("Observer  (not given)")
 expect write(night_of([]), "").contains("There's nothing to report yet.")
+
+// The rest of this file is a plain model of the report, written from README.md. It goes from typed
+// lines to printed rows, and so covers the reading and the printing, where the proofs stop. It has
+// to share nothing with the code but the charts.
+
+// Looks fall close together, so that they often form a series.
+type MinutesOut = Int where -40 <= it <= 40
+data Jotting { star: Star, minutes_out: MinutesOut, sighting: Sighting }
+
+// `minute` counts from the evening's noon.
+data Plain { star: Star, minute: Int, hundredths: Int, is_limit: Bool, letters: List<Letter> }
+
+fn typed_line(jotting: Jotting, time: Int) -> Text {
+  ending = match jotting.sighting {
+    :fainter_than(letter) => "<{letter.name}"
+    :between(it) =>
+      "{it.brighter.name}{it.steps.from_brighter}v{it.steps.from_fainter}{it.fainter.name}"
+  }
+
+  "{jotting.star.title} {time / 60}:{(time % 60).zero_pad(2)} {ending}"
+}
+
+// Halves are exact in a float, and go up.
+fn nearest(top: Int, bottom: Int) -> Int {
+  (F64(top) / F64(bottom) + 0.5).floor().to_int() else panic("that isn't a number")
+}
+
+fn plain_look(jotting: Jotting, time: Int) -> Plain? {
+  (star, minute) = (jotting.star, if time >= 720 { time - 720 } else { time + 720 })
+  match jotting.sighting {
+    :fainter_than(letter) => {
+      hundredths = chart.neighbor(star, letter).magnitude.units
+      Plain { star, minute, hundredths, is_limit: true, letters: [letter] }
+    }
+    :between(it) => {
+      from = chart.neighbor(star, it.brighter).magnitude.units
+      to = chart.neighbor(star, it.fainter).magnitude.units
+      if from > to { return none }
+      (a, b) = (it.steps.from_brighter, it.steps.from_fainter)
+      hundredths = nearest(from * b + to * a, a + b)
+      Plain { star, minute, hundredths, is_limit: false, letters: [it.brighter, it.fainter] }
+    }
+  }
+}
+
+fn plain_groups(looks: [Plain]) -> List<List<Plain>> {
+  var left = looks.sorted_by(look => look.minute), groups = List<List<Plain>>()
+  while copy left.first() is some(first) {
+    until = first.minute + (if first.star == :u_lutrae { 10 } else { 30 })
+    groups.push(left.filter(look => look.star == first.star and look.minute <= until))
+    left.retain(look => look.star != first.star or look.minute > until)
+  }
+
+  groups
+}
+
+// The Julian day that begins at this date's noon, by Fliegel and Van Flandern's formula.
+fn julian_day(date: Evening) -> Int {
+  (year, month, day) = (Int(date.year), Int(date.month), Int(date.day))
+  shift = (month - 14) / 12
+  1461 * (year + 4800 + shift) / 4
+    + 367 * (month - 2 - 12 * shift) / 12
+    - 3 * ((year + 4900 + shift) / 100) / 4
+    + day
+    - 32075
+}
+
+// A row as far as its remarks, with the minute that it's sorted by.
+fn plain_row(group: [Plain], evening: Evening, offset: Int) -> (Int, Text) {
+  seen = group.filter(look => not look.is_limit)
+  faintest = group.map(look => look.hundredths).max() else panic("a group isn't empty")
+  used = if seen.is_empty() { group.filter(look => look.hundredths == faintest) } else { seen }
+  counted = if seen.is_empty() { used[..1] } else { used[..] }
+
+  minute = nearest(counted.sum(look => look.minute), counted.size)
+  day = nearest((minute - offset) * 10_000, 1440) + julian_day(evening) * 10_000
+  universal = 720 + minute - offset
+  date = evening.plus_days(universal.floor_div(1440)) else panic("that day is in the calendar")
+  (hours, minutes) = (universal.floor_mod(1440) / 60, universal.floor_mod(60))
+  when =
+    "{day / 10_000}.{(day % 10_000).zero_pad(4)} {date} {hours.zero_pad(2)}:{minutes.zero_pad(2)}"
+
+  tenths = nearest(counted.sum(look => look.hundredths), 10 * counted.size)
+  figure = (if seen.is_empty() { "<" } else { "" })
+    + (F64(tenths) / 10.0).to_fixed(1)
+    + (if seen.any(look => faintest - look.hundredths > 30) { ":" } else { "" })
+  letters = Letter.all.filter(letter => used.any(look => look.letters.has(letter)))
+  neighbors = letters.map(letter => letter.name.upper_ascii()).join("")
+  (minute, "{group[0].star.short} {when} {figure} {counted.size} {neighbors}")
+}
+
+test "typed lines give the rows that a plain model does" (
+  jottings: List<Jotting>,
+  any_time: ClockTime,
+  evening: Evening,
+  offset: Offset,
+) {
+  // Around midnight, around the noon at which a night ends and begins, and anywhere else.
+  around = each(0, 720, any_time)
+  var lines = List<Text>(), looks = List<Plain>()
+  for jotting in jottings {
+    time = (around + jotting.minutes_out).floor_mod(1440)
+    if lines.has(typed_line(jotting, time)) { continue }
+    lines.push(typed_line(jotting, time))
+    if plain_look(jotting, time) is some(look) { looks.push(look) }
+  }
+
+  var log = Night(evening, offset)
+  for seen in notebook.parse_page(lines.join("\n"), log).observations {
+    log.add(seen, clock.instant_of(evening, 719, offset))
+  }
+
+  rows = plain_groups(looks).map(group => plain_row(group, evening, offset))
+  printed = write(log, "").lines().filter(line => Star.all.any(it => line.starts_with(it.short)))
+  expect printed.map(line => line.words().list()[..8].join(" "))
+    == rows.sorted_by(row => row.0).map(row => row.1)
+}
