@@ -22,6 +22,23 @@ pub fn doubt_about(night: Night) -> DateDoubt? {
     other != night.evening and calendar_problem(night.moved_to(other)) is none
   }
 
+  // The forecasts only question a date if they can offer one that they fit.
+  claim if result is some(doubt) and doubt.reason is :forecast {
+    not surprises(night).is_empty()
+      and doubt.suggestion is some(other)
+      and surprises(night.moved_to(other)).is_empty()
+  }
+
+  // If the day before would do, that's the one offered, whichever others would too.
+  claim if result is some(doubt)
+      and night.evening.plus_days(-1) is some(day)
+      and Evening.of(day) is some(before) {
+    moved = night.moved_to(before)
+    if calendar_problem(moved) is none and surprises(moved).is_empty() {
+      doubt.suggestion == before
+    }
+  }
+
   possible = slips_from(night.evening)
     .filter(other => other != night.evening and calendar_problem(night.moved_to(other)) is none)
   fitting = possible.first_where(other => surprises(night.moved_to(other)).is_empty())
@@ -44,6 +61,14 @@ pub fn surprises(night: Night) -> List<Series> {
 
 // A time in daylight is a mistake of its own, so it says nothing about the date.
 fn calendar_problem(night: Night) -> Reason? {
+  spec counted =
+    night.entries.filter(entry => not entry.is_set_aside and not clock.is_daytime(entry.seen.time))
+  claim (result is some(:future(_))) == any entry in counted { night.is_in_future(entry) }
+  claim (result is none)
+    == (counted.is_empty()
+      or ((every entry in counted { not night.is_in_future(entry) })
+        and any entry in counted { entry.typed_at - night.instant_of(entry) < 31 * 24 * 60 }))
+
   entries = night.in_order()
     .filter(entry => not entry.is_set_aside and not clock.is_daytime(entry.seen.time))
   early = entries.filter(entry => night.is_in_future(entry))
@@ -54,9 +79,13 @@ fn calendar_problem(night: Night) -> Reason? {
   if days > days_to_type_up { Reason.long_ago(days) } else { none }
 }
 
-// The dates that someone may have meant: a day, a year or a month out, or with the day and the
-// month changed over.
+// The dates that someone may have meant, likeliest first: a day out, the day and the month changed
+// over, or a year or a month out. The day before leads, since it's easy to give the morning's date.
 fn slips_from(evening: Evening) -> List<Evening> {
+  claim if evening.plus_days(-1) is some(day) and Evening.of(day) is some(before) {
+    result.first() == before and before != evening
+  }
+
   dates = [
     evening.plus_days(-1),
     evening.plus_days(1),

@@ -28,6 +28,37 @@ test "of two possible dates, the one that the stars fit is suggested" {
     == evening("2026-12-11")
 }
 
+test "if the day before and the day after both fit, the day before is suggested" {
+  // U Lutrae was seen at its full brightness, at the time of that night's eclipse.
+  night = night_of(["U Lut 23:30 A1V1B"], typed_at: next_noon() + 1440)
+  expect doubt_about(night.moved_to(evening("2026-12-10"))) is none
+  expect doubt_about(night.moved_to(evening("2026-12-12"))) is none
+  expect doubt_about(night) == DateDoubt { reason: :forecast, suggestion: evening("2026-12-10") }
+}
+
+// SS Ardeae has no forecast, so it fits any date that the calendar allows.
+fn suggested(given: Str, typed_on: Str) -> Text? {
+  typed_at = clock.instant_of(evening(typed_on), clock.noon, 0)
+  "{try doubt_about(night_of(["SS Ard 23:00 <F"], on: given, typed_at: typed_at))?.suggestion}"
+}
+
+// A day out comes before a swap of the day and the month, and that before a month out.
+test suggested {
+  "2026-12-11", "2026-12-11" => "2026-12-10"
+  "2026-11-12", "2026-12-14" => "2026-11-13"
+  "2026-12-11", "2026-12-01" => "2026-11-12"
+  "2026-11-12", "2026-12-20" => "2026-12-11"
+  "2026-12-20", "2026-12-01" => "2026-11-20"
+  "2026-10-20", "2026-12-01" => "2026-11-20"
+  "2027-11-20", "2026-12-01" => "2026-11-20"
+  "2025-11-20", "2026-12-01" => "2026-11-20"
+}
+
+test "a date that the calendar rules out gets a suggestion, even if the stars fit none" {
+  expect doubt_about(night_of(["R Luc 22:00 A1V1B"], on: "2026-12-12"))?.suggestion
+    == evening("2026-12-11")
+}
+
 test "a date that no usual slip explains gets no suggestion" {
   expect doubt_on("2031-05-20") is some(DateDoubt { reason: :future(_), suggestion: none })
 }
