@@ -1,7 +1,7 @@
 // Where things go on the plot of the night. Places are percentages of its width or of a lane's
 // height.
 import ./chart { Star }
-import ./clock
+import ./clock { Instant }
 import ./forecast
 import ./magnitude { Magnitude }
 import ./night { Night }
@@ -27,6 +27,15 @@ pub fn Span.ticks(self) -> List<Int> {
   hours.filter(minute => minute % @tick_step() == 0)
 }
 
+// The plot may reach past the noons that bound the night, so this doesn't go by a clock's time,
+// which would wrap round there.
+pub fn instant_at(night: Night, minute: Int) -> Instant {
+  claim result == Int(night.evening.day_number()) * 24 * 60 + minute - night.offset
+
+  midnight = clock.instant_of(night.evening, 0, night.offset)
+  midnight + minute - clock.minutes_a_day
+}
+
 // Brighter is higher. A lane has the range of its star's chart, with a margin.
 pub fn y_of(star: Star, brightness: Magnitude) -> F64 {
   (top, bottom) = (star.magnitude_of(:a).units, star.magnitude_of(:f).units)
@@ -35,10 +44,9 @@ pub fn y_of(star: Star, brightness: Magnitude) -> F64 {
 
 // The forecast as the points of a line, which is empty for a star that has none.
 pub fn forecast_curve(star: Star, night: Night, span: Span) -> List<(F64, F64)> {
-  midnight = clock.instant_of(night.evening, 0, night.offset)
   minutes = List.filled_by((span.to - span.from) / 10 + 1, i => span.from + 10 * i)
   minutes.filter_map(minute => {
-    expected = try forecast.expected(star, midnight + minute - clock.minutes_a_day)
+    expected = try forecast.expected(star, instant_at(night, minute))
     (span.x_of(minute), y_of(star, expected))
   })
 }

@@ -45,12 +45,10 @@ view Clocks(span: Span) {
 
 // Only the last digits of the whole days are shown, as observers write them.
 view DayCount(span: Span) {
-  night = logbook.current
-
   <span class="axis-name">"Julian date"</span>
   <div class="axis days">
     for minute in span.ticks() {
-      date = "{clock.julian_date(clock.instant_of(night.evening, minute % clock.minutes_a_day, night.offset))}"
+      date = "{clock.julian_date(plot.instant_at(logbook.current, minute))}"
       <span style.left="{span.x_of(minute)}%" class.minor={is_minor(minute, span)}>
         "…{date[5..]}"
       </span>

@@ -48,3 +48,10 @@ test "the plot has a lane for each star that's logged, and stretches to fit" {
   expect tab.texts(css(".lane-name strong")) == ["SS Ard"]
   expect tab.texts(css(".clocks span"))[..5] == ["12:00", "15:00", "18:00", "21:00", "00:00"]
 }
+
+test "the day count doesn't run backward at the noon that ends the night" {
+  tab = open_new_night()
+  log_limit(tab, "SS Ard", "11:55", "F 13.4")
+  expect tab.texts(css(".clocks span"))[5..] == ["10:00", "12:00"]
+  expect tab.texts(css(".days span"))[5..] == ["…65.9167", "…66.0000"]
+}
