@@ -34,6 +34,12 @@ pub fn Night.new(evening: Evening, offset: Offset) -> Night { Night { evening, o
 pub fn Night.moved_to(self, evening: Evening) -> Night { Night { ..self, evening } }
 
 pub fn Night.add(edit self, seen: Observation, now: Instant) {
+  claim if (old self).has(seen) {
+    identical(self, old self)
+  } else {
+    @entries == old @entries + [Entry { id: old @next_id, seen, typed_at: now }]
+  }
+
   if @has(seen) { return }
   @entries.push(Entry { id: @next_id, seen, typed_at: now })
   @next_id += 1
@@ -41,6 +47,9 @@ pub fn Night.add(edit self, seen: Observation, now: Instant) {
 
 // Each of these does nothing if the entry has gone, as when another tab removed it.
 pub fn Night.correct(edit self, id: Int, seen: Observation, now: Instant) {
+  claim keeps_others(old self, self, id)
+  claim if (old self).entry(id) is not none { @has(seen) }
+
   at = @entries.find_where(entry => entry.id == id) else return
 
   // The observer has already typed the corrected line, so this one has nothing to add.
@@ -51,13 +60,24 @@ pub fn Night.correct(edit self, id: Int, seen: Observation, now: Instant) {
 }
 
 pub fn Night.set_aside(edit self, id: Int, is_set_aside: Bool) {
+  claim keeps_others(old self, self, id)
+  claim @entries.map(entry => entry.seen) == (old @entries).map(entry => entry.seen)
+
   at = @entries.find_where(entry => entry.id == id) else return
   @entries[at].is_set_aside = is_set_aside
 }
 
 pub fn Night.remove(edit self, id: Int) {
+  claim keeps_others(old self, self, id)
+
   at = @entries.find_where(entry => entry.id == id) else return
   _ = @entries.remove(at)
+}
+
+// A change to one entry leaves the other entries, the date and the clock as they were.
+spec fn keeps_others(before: Night, after: Night, id: Int) -> Bool {
+  after.entries.filter(entry => entry.id != id) == before.entries.filter(entry => entry.id != id)
+    and (after.evening, after.offset) == (before.evening, before.offset)
 }
 
 pub fn Night.entry(self, id: Int) -> Entry? { @entries.first_where(entry => entry.id == id) }
