@@ -5,7 +5,7 @@ import ./clock
 import ./dates { DateDoubt }
 import ./night { Entry, Night }
 import ./notebook
-import ./series { Series, series_of }
+import ./series { Series, look_at, series_of }
 import ./sighting { Comparison }
 
 pub type Finding =
@@ -19,12 +19,23 @@ pub type Finding =
 // The findings that haven't been mended or overruled. The date comes first, since it affects the
 // rest, and while it's in doubt it stands in for the forecasts that were missed.
 pub fn open_findings(night: Night) -> List<Finding> {
+  // No entry drops out of the report without the observer being told, whatever's been overruled.
+  claim every entry in night.entries {
+    if not entry.is_set_aside and look_at(night, entry) is none { insists_on(result, entry, night) }
+  }
+
   var findings = List<Finding>()
   if open_date_doubt(night) is some(doubt) { findings.push(:date(doubt)) }
   is_date_in_doubt = not findings.is_empty()
 
   findings.append(slips(night))
   for series in series_of(night) {
+    invariant every entry in night.entries {
+      if not entry.is_set_aside and look_at(night, entry) is none {
+        insists_on(findings, entry, night)
+      }
+    }
+
     if not series.agrees() { findings.push(:disagreement(series)) }
   }
 
@@ -32,14 +43,33 @@ pub fn open_findings(night: Night) -> List<Finding> {
   findings.filter(finding => finding.is_open(night))
 }
 
+spec fn insists_on(findings: [Finding], entry: Entry, night: Night) -> Bool {
+  any finding in findings {
+    finding.entries().has(entry) and not finding.can_be_overruled(night)
+  }
+}
+
 pub fn open_date_doubt(night: Night) -> DateDoubt? {
+  claim every entry in night.entries {
+    if night.is_in_future(entry)
+        and not entry.is_set_aside
+        and not clock.is_daytime(entry.seen.time) {
+      result is some(doubt) and doubt.reason is :future(early) and early.has(entry)
+    }
+  }
+
   doubt = try dates.doubt_about(night)
   if Finding.date(doubt).is_open(night) { doubt } else { none }
 }
 
 fn slips(night: Night) -> List<Finding> {
+  claim every entry in night.entries { has_slips_of(result, entry) }
+
   var findings = List<Finding>()
-  for entry in night.in_order() {
+  entries = night.in_order()
+  for done, entry in entries {
+    invariant every earlier in entries[..done] { has_slips_of(findings, earlier) }
+
     if entry.is_set_aside { continue }
     if clock.is_daytime(entry.seen.time) { findings.push(:daytime(entry)) }
     if entry.seen.sighting is :between(comparison) and entry.reading() is none {
@@ -48,6 +78,14 @@ fn slips(night: Night) -> List<Finding> {
   }
 
   findings
+}
+
+spec fn has_slips_of(findings: [Finding], entry: Entry) -> Bool {
+  if entry.is_set_aside { return true }
+  (if clock.is_daytime(entry.seen.time) { findings.has(:daytime(entry)) })
+    and if entry.seen.sighting is :between(comparison) and entry.reading() is none {
+      findings.has(:reversed(entry, comparison))
+    }
 }
 
 fn surprises_by_star(night: Night) -> List<Finding> {
