@@ -63,3 +63,36 @@ test "of two neighbors that would fit, the one that spoils fewer looks comes fir
   series = only_series(["W Fus 22:00 C1V3D", "W Fus 22:03 C1V9F", "W Fus 22:06 A2V3D"])
   expect causes_of(series).filter_map(cause => cause.neighbor())[..2] == [:a, :c]
 }
+
+test "a cause counts if it leaves the looks just three tenths apart" {
+  // The first is 7.0, and the second would be 7.3 or 7.36 with its steps swapped.
+  series = only_series(["W Fus 22:00 B0V1C", "W Fus 22:03 B3V1E"])
+  expect causes_of(series).has(:steps_reversed(series.looks[1].entry))
+  further = only_series(["W Fus 22:00 B0V1C", "W Fus 22:03 B7V3E"])
+  expect not causes_of(further).has(:steps_reversed(further.looks[1].entry))
+}
+
+test "a neighbor is supposed to be no further out than it has to be, and three magnitudes at most" {
+  // F is 12.1, and the star is 9.35 in the first series and 7.65 in the second.
+  expect causes_of(only_series(["R Luc 22:00 C1V1D", "R Luc 22:03 <F"])) == [:misjudged(:f, 9.3)]
+  expect causes_of(only_series(["R Luc 22:00 A1V1B", "R Luc 22:03 <F"])).is_empty()
+}
+
+test "of a reversal and a lookalike that fit as well, the one that spoils fewer looks comes first" {
+  series = only_series(["U Lut 22:00 <C", "U Lut 22:02 <C", "U Lut 22:04 A1V9F"])
+  expect causes_of(series) is [:steps_reversed(_), :lookalike(:c, _), ..]
+}
+
+test "reversed steps are suspected just when swapping them in the log would bring agreement" (
+  star: Star,
+  first: sighting.Comparison,
+  second: sighting.Sighting,
+) {
+  if first.estimate(star) is none or second.reading(star) is none { return }
+
+  other = "{star.short} 22:01 {second.notation()}"
+  series = only_series(["{star.short} 22:00 {first.notation()}", other])
+  mended = only_series(["{star.short} 22:00 {first.with_steps_swapped().notation()}", other])
+  expect causes_of(series).has(:steps_reversed(series.looks[0].entry))
+    == (mended.agrees() and not series.agrees())
+}

@@ -92,3 +92,13 @@ claim every star: Star {
 claim every star: Star {
   every letter: Letter { star.magnitude_of(letter).units % 10 == 0 }
 }
+
+// The checks say that a lookalike lies "just southeast" of its neighbor, or on another diagonal.
+claim every star: Star {
+  every letter: Letter {
+    if lookalike(star, letter) is some(other) {
+      20 <= (other.x - neighbor(star, letter).x).abs() <= 40
+        and 20 <= (other.y - neighbor(star, letter).y).abs() <= 40
+    }
+  }
+}

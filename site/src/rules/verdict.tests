@@ -22,3 +22,26 @@ test "it says so when nothing explains it" {
   expect heading == "The looks at R Luc disagree"
   expect text.starts_with("No single neighbor") and others is none
 }
+
+test "a rival is named once, however many ways it could be mistaken" {
+  (heading, _, others) = verdict_on(["U Lut 22:00 <C", "U Lut 22:02 <C", "U Lut 22:04 A1V9F"])
+  expect heading == "U Lut at 22:04: the steps may be reversed"
+  expect others == "It could also be neighbor C or neighbor A."
+}
+
+test "reversed steps are named by their time when they're a rival" {
+  (_, _, others) = verdict_on(["W Fus 22:00 B1V4E", "W Fus 22:03 B4V1E"])
+  expect others == "It could also be reversed steps at 22:03."
+}
+
+fn toward(x: Int, y: Int) -> Text {
+  direction(Spot { x: 200, y: 200, magnitude: 9 }, Spot { x, y, magnitude: 9 })
+}
+
+// North is at the top, and east is on the left.
+test toward {
+  190, 190 => "northeast"
+  210, 190 => "northwest"
+  190, 210 => "southeast"
+  210, 210 => "southwest"
+}
