@@ -52,3 +52,32 @@ test "no entry drops out of the report without the observer being told" (
   used = series_of(log).flat_map(series => series.entries())
   expect log.entries.all(entry => used.has(entry) or flagged.has(entry))
 }
+
+test "a limit that contradicts an estimate is a disagreement" {
+  expect open_findings(night_of(["R Luc 22:00 D4V7E", "R Luc 22:05 <E"])) is [:disagreement(_)]
+}
+
+test "each star that misses its forecast is questioned once, about all of its series" {
+  night = night_of(["R Luc 22:00 A1V1B", "U Lut 23:30 A1V1B", "R Luc 01:00 A1V1B"])
+  expect open_findings(night).map(finding => finding.entries().map(entry => entry.id))
+    == [[1, 3], [2]]
+}
+
+test "standing by one date doesn't vouch for another" {
+  var night = night_of(["SS Ard 23:00 <F"], on: "2025-12-11")
+  overrule_all(edit night)
+  expect open_findings(night).is_empty()
+  expect open_findings(night.moved_to(evening("2025-12-10"))) is [:date(_)]
+}
+
+test "a surprise that was overruled returns on another date" {
+  var night = night_of(["R Luc 22:00 A1V1B"])
+  overrule_all(edit night)
+  expect open_findings(night).is_empty()
+  expect open_findings(night.moved_to(evening("2026-12-10"))) is [:surprise(:r_lucernae, _)]
+}
+
+test "a series with a look in daytime isn't held against its forecast" {
+  expect open_findings(night_of(["R Luc 06:55 A1V1B"])) is [:surprise(_, _)]
+  expect open_findings(night_of(["R Luc 06:55 A1V1B", "R Luc 07:05 A1V1B"])) is [:daytime(_)]
+}

@@ -1,6 +1,6 @@
 import ./chart { Star }
 import ./clock { ClockTime, Evening, Offset }
-import ./helpers { night_of }
+import ./helpers { next_noon, night_of, only_series }
 import ./sighting { Sighting }
 import ./notebook
 
@@ -34,6 +34,17 @@ test "the report has a line for each series, in true order" {
     < fainter than    : uncertain    N looks behind the figure
 
     """
+}
+
+test "looks that disagree aren't also held against the forecast" {
+  expect remarks(only_series(["R Luc 22:00 A1V1B"])) == ["forecast 10.2"]
+  expect remarks(only_series(["R Luc 22:00 A1V1B", "R Luc 22:05 B1V1C"]))
+    == ["looks differ by 0.85"]
+}
+
+test "an entry in the future is counted among those left out" {
+  night = night_of(["SS Ard 02:00 <F", "SS Ard 04:00 <F"], typed_at: next_noon() - 9 * 60)
+  expect notes(night) == ["The night's date is in doubt.", "Left out: 1 of 2 entries in the log."]
 }
 
 expect write(night_of([]), "").contains("Observer  (not given)")
