@@ -43,11 +43,21 @@ test "anything else isn't a time" {
   expect parse_time(typed) is none
 }
 
+test "every time on a twelve-hour clock is read, and there's no hour 0 on one" {
+  for hour in 0..24 {
+    shown = if hour % 12 == 0 { 12 } else { hour % 12 }
+    expect parse_time("{shown}:05 {if hour < 12 { "am" } else { "pm" }}") == hour * 60 + 5
+  }
+
+  expect parse_time("0:15 pm") is none
+}
+
 test "a time reads back as it's written" (clock: ClockTime) {
   expect parse_time(time_text(clock)) == clock
 }
 
 expect offset_text(0) == "UTC" and offset_text(345) == "UTC+5:45" and offset_text(-480) == "UTC-8"
+expect offset_text(-210) == "UTC-3:30" and offset_text(65) == "UTC+1:05"
 expect night_text(evening("2026-12-11")) == "11–12 December 2026"
 expect night_text(evening("2026-11-30")) == "30 November – 1 December 2026"
 expect night_text(evening("2026-12-31")) == "31 December 2026 – 1 January 2027"

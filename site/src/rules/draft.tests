@@ -10,3 +10,9 @@ test "only another entry counts as a duplicate" {
   expect draft_of(seen).finish(night, none) fails Problem.duplicate
   expect draft_of(seen).finish(night, seen) == seen
 }
+
+test "choosing a neighbor again clears just that one" {
+  var draft = Draft { star: :r_lucernae, brighter: :b, fainter: :d }
+  draft.choose(:d)
+  expect draft.brighter == :b and draft.fainter is none
+}

@@ -37,3 +37,10 @@ test "neither adding nor correcting can put a line in the log twice" {
   night.correct(1, parse_line("R Luc 22:00 B2V3D"), next_noon())
   expect night.entries.map(entry => entry.id) == [2]
 }
+
+test "correcting an entry that's set aside doesn't put it back" {
+  var night = night_of(["R Luc 22:00 B3V2D"])
+  night.set_aside(1, true)
+  night.correct(1, parse_line("R Luc 22:05 B2V3D"), next_noon())
+  expect night.entries[0].is_set_aside and night.entries[0].seen.time == 22 * 60 + 5
+}

@@ -1,3 +1,5 @@
+import ./helpers { night_of }
+
 test "any observation reads back as it's written" (seen: Observation) {
   expect parse_line(write_line(seen)) == seen
 }
@@ -17,4 +19,9 @@ test "a line that can't be read says which part is wrong" {
 
 test "no text makes it panic" (ending: Text) {
   _ = parse_line("R Luc 23:40 {ending}") catch _ { return }
+}
+
+test "a line of spaces is skipped, and still counts when the lines are numbered" {
+  page = parse_page("R Luc 23:40 B3V2D\r\n \t\r\nVega 23:45 <E\r\n", night_of([]))
+  expect page.observations.size == 1 and page.misread == [(3, Misread.star)]
 }
