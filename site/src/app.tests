@@ -1,5 +1,5 @@
-import test_tabs { css, open_blank_tab, open_tab, wait }
-import ./views/helpers { findings, log_limit, open_new_night }
+import test_tabs { BrowserTab, css, open_blank_tab, open_tab, wait }
+import ./views/helpers { findings, log_limit, open_new_night, set_evening }
 
 with test_tabs
 
@@ -26,6 +26,60 @@ test "the clock follows summer time, and the night that it changes is pointed ou
   wait(1s)
   expect tab.value("Your clock") == "-240"
   expect tab.has_text(css(".alert"), "Every time is read as UTC-4")
+}
+
+fn open_in(zone: Str) -> BrowserTab {
+  tab = open_blank_tab()
+  tab.set_time_zone(zone)
+  tab.visit("/")
+  tab
+}
+
+test "a new night is tonight where it's already dark" {
+  tab = open_in("Pacific/Auckland")
+  tab.click("New night")
+  expect tab.value("Evening of") == "2027-03-01" and tab.value("Your clock") == "780"
+}
+
+test "a night on which the clocks changed is on its evening's clock, even when it's begun later" {
+  // It's then five in the morning in New York, and the clocks went forward at two.
+  tab = open_in("America/New_York")
+  wait(13 * 24h)
+  tab.click("New night")
+  expect tab.value("Evening of") == "2027-03-13" and tab.value("Your clock") == "-300"
+  expect tab.has_text(css(".alert"), "Every time is read as UTC-5")
+}
+
+test "the night that the clocks change is found far to the east too" {
+  tab = open_in("Pacific/Auckland")
+  tab.click("New night")
+  set_evening(tab, "2027-04-03")
+  expect tab.value("Your clock") == "780" and tab.count(css(".alert")) == 1
+  set_evening(tab, "2027-04-04")
+  expect tab.value("Your clock") == "720" and tab.count(css(".alert")) == 0
+}
+
+test "a clock that the observer chose is kept when the date moves" {
+  tab = open_in("America/New_York")
+  tab.click("New night")
+  tab.type("Your clock", "UTC+5:45")
+  set_evening(tab, "2026-10-31")
+  expect tab.value("Your clock") == "345" and tab.count(css(".alert")) == 0
+}
+
+test "the example keeps its own clock, even on a device that shares it" {
+  tab = open_in("Europe/Berlin")
+  set_evening(tab, "2026-07-10")
+  expect tab.value("Your clock") == "60"
+}
+
+test "a date that's passed through while typing is never taken" {
+  tab = open_tab("/")
+  tab.type("Evening of", "2026-12-01")
+  wait(300ms)
+  set_evening(tab, "2026-12-11")
+  tab.click("Undo")
+  expect tab.value("Evening of") == "2026-12-10" and tab.is_disabled("Undo")
 }
 
 test "a date that's cleared leaves the night as it was" {
@@ -60,6 +114,8 @@ test "changes are undone and redone, by button or by key" {
   expect tab.value("Evening of") == "2026-12-10" and tab.is_disabled("Undo")
   tab.click("Redo")
   expect tab.value("Evening of") == "2026-12-11"
+  tab.press("control+shift+z")
+  expect tab.value("Evening of") == "2027-02-28"
 }
 
 test "one tab can't undo over another's work" {
@@ -123,6 +179,30 @@ test "someone who comes back to a log the next day is reminded to start a new ni
   tab.click("start a new night")
   tab.click("Clear the log")
   expect tab.texts(css("h1")) == ["1–2 March 2027"]
+}
+
+test "there's no reminder once something has been added in this sitting" {
+  tab = open_new_night()
+  log_limit(tab, "SS Ard", "02:30", "F 13.4")
+  wait(13h)
+  expect tab.is_visible("start a new night")
+  log_limit(tab, "SS Ard", "02:35", "F 13.4")
+  expect not tab.is_visible("start a new night")
+}
+
+test "two tabs that add to one night lose none of each other's entries" {
+  first = open_new_night()
+  second = open_tab("/")
+  second.type("Local time", "00:10")
+  log_limit(first, "SS Ard", "23:40", "F 13.4")
+  second.click("Not seen")
+  second.type("Faintest neighbor seen", "F 12.1")
+  second.click("Add to the log")
+  log_limit(first, "SS Ard", "23:55", "E 12.8")
+  second.reload()
+  for tab in [first, second] {
+    expect tab.texts(css("#log .time")) == ["23:40", "23:55", "00:10"]
+  }
 }
 
 test "a saved night that's damaged is reported" {
