@@ -1,5 +1,5 @@
 import test_tabs { css, open_tab, wait }
-import ./helpers { findings, log_limit, open_new_night, set_evening }
+import ./helpers { findings, log_limit, log_lines, open_new_night, set_evening }
 
 with test_tabs
 
@@ -80,4 +80,27 @@ test "a daytime look that the observer stands by is reported with a remark" {
   log_limit(tab, "SS Ard", "07:10", "F 13.4")
   tab.click("It was dark")
   expect findings(tab).is_empty() and tab.has_text(css(".paper"), "not seen; daytime")
+}
+
+test "a reversed scale names its neighbors, and has one mend if its steps are equal" {
+  tab = open_new_night()
+  log_lines(tab, ["SS Ard 22:00 D2V2B"])
+  expect tab.has_text(css(".finding"), "has D 12.2 brighter than B 10.8")
+  expect tab.texts(css(".finding button")) == ["Mirror it: B(2)V(2)D = 11.50", "Set it aside"]
+}
+
+test "looks in the future are counted, and the first can be corrected" {
+  tab = open_new_night()
+  set_evening(tab, "2027-03-01")
+  log_lines(tab, ["SS Ard 00:30 <F", "SS Ard 23:30 <F"])
+  expect tab.texts(css(".finding p"))[0].starts_with("2 looks would have been typed")
+  tab.click("Correct the 23:30 entry")
+  expect tab.value(css("#corrected-time")) == "23:30"
+}
+
+test "a surprise lists each series that missed" {
+  tab = open_new_night()
+  log_lines(tab, ["R Luc 22:00 A1V1B", "R Luc 01:00 B1V1C"])
+  expect tab.has_text(css(".finding"), "At 22:00 you have 7.7, and the forecast is 11.7.")
+  expect tab.has_text(css(".finding"), "At 01:00 you have 8.5, and the forecast is 11.7.")
 }

@@ -132,3 +132,34 @@ test "the form converts a time by the night's own clock" {
   tab.type("Local time", "0:30")
   expect tab.texts(css(".when")) == ["2026-12-10 23:30 UT · JD 2461385.4792"]
 }
+
+test "the form stays on a star once it's logged, ready for a repeat" {
+  tab = open_new_night()
+  tab.click(role(:tab, "W Fus"))
+  for time in ["22:00", "22:05"] {
+    fill_in(tab, time, "B 7.0", "D 7.8")
+    tab.click("Add to the log")
+  }
+
+  expect tab.texts(css("#log .star")) == ["W Fusi", "W Fusi"]
+}
+
+test "a correction that changes nothing is accepted, and leaves nothing to undo" {
+  tab = open_tab("/")
+  tab.click("Correct W Fus at 21:15")
+  tab.click("Save")
+  expect tab.count(css("#corrected-time")) == 0 and tab.is_disabled("Undo")
+}
+
+test "a correction isn't saved over another tab's correction" {
+  first = open_tab("/")
+  second = open_tab("/")
+  for tab in [first, second] { tab.click("Correct W Fus at 21:15") }
+
+  first.type(css("#corrected-time"), "21:05")
+  second.type(css("#corrected-time"), "21:10")
+  second.click("Save")
+  first.click("Save")
+  expect first.has_text(css(".toasts"), "Nothing was saved")
+  expect first.texts(css("#log .time"))[..2] == ["21:10", "21:20"]
+}

@@ -1,5 +1,5 @@
 import test_tabs { BrowserTab, css, open_tab, role }
-import ./helpers { findings }
+import ./helpers { findings, log_lines, open_new_night }
 
 with test_tabs
 
@@ -62,4 +62,19 @@ test "every look that used the suspect is set aside" {
   tab.click("Add 1 entry")
   tab.click("Set aside 2 looks with C")
   expect tab.texts(css("#log .standing"))[5..9] == ["Agrees", "Set aside", "Agrees", "Set aside"]
+}
+
+test "the other suspects are named, and a limit isn't drawn as an estimate" {
+  tab = open_new_night()
+  log_lines(tab, ["U Lut 22:00 <C", "U Lut 22:02 <C", "U Lut 22:04 A1V9F"])
+  expect tab.has_text(css(".finding"), "It could also be neighbor C or neighbor A.")
+  expect tab.texts(css(".diagram .figure")) == ["<9.3", "<9.3", "8.57"]
+  expect tab.count(css(".diagram circle")) == 1
+}
+
+test "when nothing explains a disagreement, each of its looks can be corrected" {
+  tab = open_new_night()
+  log_lines(tab, ["R Luc 22:00 B1V9D", "R Luc 22:03 B5V5D"])
+  expect tab.texts(css(".finding button"))
+    == ["Correct the 22:00 entry", "Correct the 22:03 entry", "Report as uncertain"]
 }

@@ -20,4 +20,10 @@ pub fn log_limit(tab: BrowserTab, star: Str, time: Str, neighbor: Str) {
   tab.click("Add to the log")
 }
 
+pub fn log_lines(tab: BrowserTab, lines: [Str]) {
+  tab.click("Type several lines")
+  tab.type("One observation on each line", lines.join("\n"))
+  tab.click("Add {lines.size.with_noun("entry", "entries")}")
+}
+
 pub fn findings(tab: BrowserTab) -> List<Text> { tab.texts(css(".finding h3")) }

@@ -55,3 +55,10 @@ test "the day count doesn't run backward at the noon that ends the night" {
   expect tab.texts(css(".clocks span"))[5..] == ["10:00", "12:00"]
   expect tab.texts(css(".days span"))[5..] == ["…65.9167", "…66.0000"]
 }
+
+test "an entry that's set aside is marked so on the plot" {
+  tab = open_tab("/")
+  expect tab.count(css(".mark.aside")) == 0
+  tab.click("Set aside R Luc at 23:56")
+  expect tab.attribute(css(".mark.aside"), "data-tip") == "R Luc at 23:56: 9.43"
+}

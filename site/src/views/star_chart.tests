@@ -37,6 +37,15 @@ test "the variable is drawn as large as its estimate" {
   expect variable_radius(tab)?.round_to(2) == 2.43
 }
 
+test "the variable is sized by its own chart" {
+  tab = open_tab("/")
+  tab.click(role(:tab, "W Fus"))
+  tab.click("Neighbor A 6.6")
+  tab.click("Neighbor F 8.6")
+  tab.type("Place between the neighbors", "0")
+  expect variable_radius(tab) == 9.0
+}
+
 test "the eyepiece shows the sky at the time that's typed" {
   tab = open_tab("/")
   tab.type("Evening of", "2026-12-11")
