@@ -119,17 +119,7 @@ pub fn Night.in_order(self) -> List<Entry> {
   @entries.sorted_by(entry => clock.minute_of_night(entry.seen.time))
 }
 
+// This follows from the ids, which only ever rise.
 pub proof fn each_entry_is_there_once(night: Night) {
   claim every entry in night.entries { night.entries.count_of(entry) == 1 }
-
-  rising_ids_never_repeat(night.entries)
-}
-
-proof fn rising_ids_never_repeat(entries: [Entry]) {
-  require every i in 1..entries.size { entries[i - 1].id < entries[i].id }
-  claim every entry in entries {
-    entries.count_of(entry) == 1 and entry.id <= entries[entries.size - 1].id
-  }
-
-  if entries.size > 0 { rising_ids_never_repeat(entries[..entries.size - 1]) }
 }

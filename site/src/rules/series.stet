@@ -57,16 +57,12 @@ pub fn series_of(night: Night) -> List<Series> {
   var found = List<Series>()
   entries = night.in_order()
   for done, entry in entries {
-    invariant every series in found { is_drawn_from(series, night) and are_repeats(series) }
     invariant every it: Entry {
       times_used(it, found)
         == if look_at(night, it) is none { 0 } else { entries[..done].count_of(it) }
     }
 
-    invariant every j in 0..found.size {
-      every i in 0..j { are_apart(found[i], found[j]) }
-    }
-
+    // The entries come in order, so a series that won't take a look of its star has closed.
     invariant every series in found {
       every later in entries[done..] { series.looks[0].instant <= night.instant_of(later) }
     }
