@@ -212,6 +212,17 @@ test "a saved night that's damaged is reported" {
   expect tab.is_visible("The night that this browser saved couldn't be read.")
 }
 
+test "a saved night with a time that no clock shows is reported too" {
+  tab = open_new_night()
+  log_limit(tab, "SS Ard", "02:30", "F 13.4")
+  saved = tab.stored(:local, "night") else panic("the night should be saved")
+  for (time, is_readable) in [(1439, true), (1440, false)] {
+    tab.store(:local, "night", saved.replace(`"time":150`, "\"time\":{time}"))
+    tab.reload()
+    expect tab.is_visible("The night that this browser saved couldn't be read.") != is_readable
+  }
+}
+
 test "the page fits its window" {
   (width, height) = each((360, 740), (820, 1100), (1200, 800))
   tab = open_tab("/")
