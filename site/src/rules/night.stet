@@ -62,6 +62,7 @@ pub fn Night.correct(edit self, id: Int, seen: Observation, now: Instant) {
 pub fn Night.set_aside(edit self, id: Int, is_set_aside: Bool) {
   claim keeps_others(old self, self, id)
   claim @entries.map(entry => entry.seen) == (old @entries).map(entry => entry.seen)
+  claim if @entry(id) is some(entry) { entry.is_set_aside == is_set_aside }
 
   at = @entries.find_where(entry => entry.id == id) else return
   @entries[at].is_set_aside = is_set_aside
@@ -69,6 +70,7 @@ pub fn Night.set_aside(edit self, id: Int, is_set_aside: Bool) {
 
 pub fn Night.remove(edit self, id: Int) {
   claim keeps_others(old self, self, id)
+  claim @entry(id) is none
 
   at = @entries.find_where(entry => entry.id == id) else return
   _ = @entries.remove(at)
