@@ -81,3 +81,8 @@ test "a series with a look in daytime isn't held against its forecast" {
   expect open_findings(night_of(["R Luc 06:55 A1V1B"])) is [:surprise(_, _)]
   expect open_findings(night_of(["R Luc 06:55 A1V1B", "R Luc 07:05 A1V1B"])) is [:daytime(_)]
 }
+
+test "an earlier limit doesn't keep two estimates from being compared" {
+  night = night_of(["SS Ard 22:00 <A", "SS Ard 22:29 B1V1C", "SS Ard 22:31 E1V1F"])
+  expect open_findings(night) is [:disagreement(_)]
+}
