@@ -166,3 +166,26 @@ test "typed lines give the rows that a plain model does" (
   expect printed.map(line => line.words().list()[..8].join(" "))
     == rows.sorted_by(row => row.0).map(row => row.1)
 }
+
+// The lines on which a star was seen, with the estimates behind each.
+fn averages(night: Night) -> List<(series.Outcome, List<Int>)> {
+  lines = lines_of(night).filter(line => line.outcome().reading is :estimate(_))
+  lines.map(line => {
+    (line.outcome(), line.looks.filter(look => look.was_seen()).map(look => look.entry.id))
+  })
+}
+
+test "every average in the report is the same with the limits set aside" (jottings: List<Jotting>) {
+  var log = night_of([])
+  for jotting in jottings {
+    time = jotting.minutes_out.floor_mod(1440)
+    log.add(night.Observation { star: jotting.star, time, sighting: jotting.sighting }, next_noon())
+  }
+
+  with_limits = averages(log)
+  for entry in copy log.entries {
+    if entry.seen.sighting is :fainter_than(_) { log.set_aside(entry.id, true) }
+  }
+
+  expect averages(log).sorted_by(line => line.1) == with_limits.sorted_by(line => line.1)
+}
