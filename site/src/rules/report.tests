@@ -97,7 +97,10 @@ fn plain_look(jotting: Jotting, time: Int) -> Plain? {
 fn plain_groups(looks: [Plain]) -> List<List<Plain>> {
   var left = looks.sorted_by(look => look.minute), groups = List<List<Plain>>()
   while copy left.first() is some(first) {
-    until = first.minute + (if first.star == :u_lutrae { 10 } else { 30 })
+    span = if first.star == :u_lutrae { 10 } else { 30 }
+    estimates = left.filter(look => look.star == first.star and not look.is_limit)
+    start = estimates.map(look => look.minute).first_where(minute => minute <= first.minute + span)
+    until = (start else first.minute) + span
     groups.push(left.filter(look => look.star == first.star and look.minute <= until))
     left.retain(look => look.star != first.star or look.minute > until)
   }

@@ -40,7 +40,7 @@ pub proof fn looks_keep_their_true_order(night: Night, earlier: Entry, later: En
   }
 }
 
-// Each look joins its star's latest series if that began recently enough, or else starts one.
+// Each look joins its star's latest series if that's still open, or else starts one.
 pub fn series_of(night: Night) -> List<Series> {
   claim every series in result { is_drawn_from(series, night) and are_repeats(series) }
 
@@ -64,8 +64,14 @@ pub fn series_of(night: Night) -> List<Series> {
 
     // The entries come in order, so a series that won't take a look of its star has closed.
     invariant every series in found {
-      every later in entries[done..] { series.looks[0].instant <= night.instant_of(later) }
+      every look in series.looks {
+        series.looks[0].instant <= look.instant
+          and every later in entries[done..] { look.instant <= night.instant_of(later) }
+      }
     }
+
+    invariant every series in found { is_drawn_from(series, night) }
+    invariant every series in found { are_repeats(series) }
 
     look = look_at(night, entry) else continue
     if found.find_last_where(series => series.would_take(look)) is some(at) {
@@ -89,7 +95,7 @@ pub spec fn is_drawn_from(series: Series, night: Night) -> Bool {
 pub spec fn are_repeats(series: Series) -> Bool {
   every look in series.looks {
     look.entry.seen.star == series.star
-      and 0 <= look.instant - series.looks[0].instant <= series.star.repeat_minutes
+      and (look.instant - series.anchor().instant).abs() <= series.star.repeat_minutes
   }
 }
 
@@ -99,12 +105,16 @@ pub spec fn times_used(entry: Entry, all_series: [Series]) -> Int {
 
 spec fn are_apart(earlier: Series, later: Series) -> Bool {
   earlier.star != later.star
-    or later.looks[0].instant - earlier.looks[0].instant > earlier.star.repeat_minutes
+    or later.looks[0].instant - earlier.anchor().instant > earlier.star.repeat_minutes
 }
 
 fn Series.would_take(self, look: Look) -> Bool {
-  look.entry.seen.star == @star and 0 <= look.instant - @looks[0].instant <= @star.repeat_minutes
+  look.entry.seen.star == @star and look.instant - @anchor().instant <= @star.repeat_minutes
 }
+
+// The look that a series' minutes are counted from. It's the first estimate if there is one, so
+// that no limit decides which estimates are compared and averaged.
+pub fn Series.anchor(self) -> Look { @looks.first_where(look => look.was_seen()) else @looks[0] }
 
 pub fn Series.entries(self) -> List<Entry> { @looks.map(look => look.entry) }
 

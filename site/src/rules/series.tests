@@ -10,9 +10,10 @@ test "a series is one star within half an hour, even across midnight" {
   expect ids(night) == [[3, 1], [2], [4]]
 }
 
-test "a limit can be the first look, from which a series' half hour is counted" {
-  night = night_of(["R Luc 22:00 <A", "R Luc 22:25 B3V2D", "R Luc 22:35 B3V2D"])
-  expect ids(night) == [[1, 2], [3]]
+test "the half hour is counted from the first estimate, or else from the first limit" {
+  night = night_of(["R Luc 22:00 <A", "R Luc 22:25 B3V2D", "R Luc 22:55 B3V2D", "R Luc 22:56 <A"])
+  expect ids(night) == [[1, 2, 3], [4]]
+  expect ids(night_of(["R Luc 22:00 <A", "R Luc 22:30 <A", "R Luc 22:31 B3V2D"])) == [[1, 2], [3]]
 }
 
 test "a star that changes quickly has shorter series" {

@@ -145,7 +145,7 @@ view Surprise(star: Star, missed: List<Series>) {
       "{missed.map(surprise_text).join(" ")} Check the field and the time. If they're right, the association will want to know."
     </p>
     view fixes() {
-      if missed.first() is some(series) { <CorrectButton entry={series.looks[0].entry}/> }
+      if missed.first() is some(series) { <CorrectButton entry={series.anchor().entry}/> }
     }
   </FindingCard>
 }
@@ -154,6 +154,6 @@ fn surprise_text(series: Series) -> Text {
   outcome = series.outcome()
   expected = forecast.expected(series.star, outcome.instant)
     else panic("it missed a forecast, so it has one")
-  time = clock.time_text(series.looks[0].entry.seen.time)
+  time = clock.time_text(series.anchor().entry.seen.time)
   "At {time} you have {report.magnitude_text(series)}, and the forecast is {magnitude.in_tenths(expected)}."
 }

@@ -104,3 +104,10 @@ test "a surprise lists each series that missed" {
   expect tab.has_text(css(".finding"), "At 22:00 you have 7.7, and the forecast is 11.7.")
   expect tab.has_text(css(".finding"), "At 01:00 you have 8.5, and the forecast is 11.7.")
 }
+
+test "a surprise points to the estimate, and not to a limit before it" {
+  tab = open_new_night()
+  log_lines(tab, ["R Luc 22:00 <A", "R Luc 22:20 A1V1B"])
+  expect tab.has_text(css(".finding"), "At 22:20 you have 7.7")
+  expect tab.is_visible("Correct the 22:20 entry")
+}
