@@ -181,6 +181,14 @@ test "someone who comes back to a log the next day is reminded to start a new ni
   expect tab.texts(css("h1")) == ["1–2 March 2027"]
 }
 
+test "an empty log that was begun on an earlier night gets the reminder too" {
+  tab = open_new_night()
+  wait(66h)
+  tab.reload()
+  tab.click("start a new night")
+  expect tab.texts(css("h1")) == ["3–4 March 2027"]
+}
+
 test "there's no reminder once something has been added in this sitting" {
   tab = open_new_night()
   log_limit(tab, "SS Ard", "02:30", "F 13.4")
