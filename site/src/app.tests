@@ -189,6 +189,18 @@ test "an empty log that was begun on an earlier night gets the reminder too" {
   expect tab.texts(css("h1")) == ["3–4 March 2027"]
 }
 
+test "whoever comes back after a later night has begun is reminded, whatever the log holds" {
+  // The log is for 28 February, and the next night begins at 17:00, eight hours from the start.
+  has_entry = each(false, true)
+  (typed_after, back_after) = each((0h, 9h), (7h, 18h), (9h, 18h), (0h, 42h))
+  tab = open_new_night()
+  wait(typed_after)
+  if has_entry { log_limit(tab, "SS Ard", "02:30", "F 13.4") }
+  expect tab.is_visible("start a new night") == (not has_entry and typed_after > 8h)
+  wait(back_after - typed_after)
+  expect tab.is_visible("start a new night")
+}
+
 test "there's no reminder once something has been added in this sitting" {
   tab = open_new_night()
   log_limit(tab, "SS Ard", "02:30", "F 13.4")
