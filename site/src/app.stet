@@ -8,6 +8,7 @@ import widgets/toasts
 import widgets/tooltips
 import ./device
 import ./logbook
+import ./rules/clock
 import ./views/checks_panel { ChecksPanel }
 import ./views/composer { AddPanel, CorrectionDialog }
 import ./views/log_table { LogTable }
@@ -108,14 +109,15 @@ view Introduction() {
       <button class="link" on.click={ask_for_new_night()}>"start your own night"</button>
       "."
     </p>
-  } else if logbook.current.entries.is_empty() {
-    <p class="introduction">
-      "Nothing to type up? Press Eyepiece under a chart to practice, or "
-      <button class="link" on.click={logbook.show_example()}>"open the example night"</button>
-      "."
-    </p>
   } else {
     <OldLogNotice/>
+    if logbook.current.entries.is_empty() {
+      <p class="introduction">
+        "Nothing to type up? Press Eyepiece under a chart to practice, or "
+        <button class="link" on.click={logbook.show_example()}>"open the example night"</button>
+        "."
+      </p>
+    }
   }
 }
 
@@ -125,14 +127,14 @@ view OldLogNotice() {
 
   task keep_time {
     loop {
-      await sleep(10m)
+      await sleep(1m)
       @now = device.now()
     }
   }
 
-  if logbook.current.entries.all(entry => @now - entry.typed_at > 12 * 60) {
+  if logbook.current.is_left_over(device.latest_evening(@now), @now) {
     <p class="introduction reminder">
-      "This log is from an earlier sitting. If you've been out again since, "
+      "This log is for {clock.night_text(logbook.current.evening)}. If you've been out again since, "
       <button class="link" on.click={ask_for_new_night()}>"start a new night"</button>
       "."
     </p>

@@ -173,9 +173,9 @@ test "an entry that was added to the example isn't cleared without asking" {
 test "someone who comes back to a log the next day is reminded to start a new night" {
   tab = open_new_night()
   log_limit(tab, "SS Ard", "02:30", "F 13.4")
-  wait(11h)
+  wait(7h)
   expect not tab.is_visible("start a new night")
-  wait(2h)
+  wait(6h)
   tab.click("start a new night")
   tab.click("Clear the log")
   expect tab.texts(css("h1")) == ["1–2 March 2027"]

@@ -5,8 +5,10 @@ import ./rules/night { Night }
 
 pub fn now() -> Instant { clock.instant_at(Clock.now()) }
 
+pub fn latest_evening(at: Instant) -> Evening { clock.latest_evening(at, offset_at(at)) }
+
 pub fn new_night() -> Night {
-  evening = clock.latest_evening(now(), offset_at(now()))
+  evening = latest_evening(now())
   Night(evening, offset_on(evening))
 }
 

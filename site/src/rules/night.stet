@@ -100,6 +100,13 @@ pub fn Night.is_in_future(self, entry: Entry) -> Bool {
   @instant_of(entry) > entry.typed_at + watch_error
 }
 
+// Whether someone who sits down now may have a newer night to type up than this log's. `latest` is
+// the last evening that has begun. Nobody needs telling in the middle of a sitting.
+pub fn Night.is_left_over(self, latest: Evening, now: Instant) -> Bool {
+  idle = @entries.map(entry => now - entry.typed_at).min() else return @evening < latest
+  idle > 12 * 60 or (idle > 60 and @evening < latest)
+}
+
 pub fn Entry.reading(self) -> Reading? {
   // It's read against the chart of the entry's own star.
   claim match @seen.sighting {

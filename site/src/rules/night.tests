@@ -44,3 +44,14 @@ test "correcting an entry that's set aside doesn't put it back" {
   night.correct(1, parse_line("R Luc 22:05 B2V3D"), next_noon())
   expect night.entries[0].is_set_aside and night.entries[0].seen.time == 22 * 60 + 5
 }
+
+test "a log is left over after twelve idle hours, or after one if a later night has begun" {
+  night = night_of(["R Luc 22:00 <F"])
+  (same, later) = (helpers.evening("2026-12-11"), helpers.evening("2026-12-12"))
+  for (latest, minutes) in [(same, 12 * 60), (later, 60)] {
+    expect not night.is_left_over(latest, next_noon() + minutes)
+    expect night.is_left_over(latest, next_noon() + minutes + 1)
+  }
+
+  expect not night_of([]).is_left_over(same, next_noon())
+}
