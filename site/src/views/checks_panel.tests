@@ -111,3 +111,14 @@ test "a surprise points to the estimate, and not to a limit before it" {
   expect tab.has_text(css(".finding"), "At 22:20 you have 7.7")
   expect tab.is_visible("Correct the 22:20 entry")
 }
+
+test "correcting a time days later doesn't let the morning's date into the report" {
+  tab = open_new_night()
+  set_evening(tab, "2027-03-01")
+  log_lines(tab, ["SS Ard 02:30 B2V3D"])
+  wait(48h)
+  tab.click("Correct the 02:30 entry")
+  tab.type(css("#corrected-time"), "02:35")
+  tab.click("Save")
+  expect findings(tab) == ["Is the date right?"] and tab.is_disabled("Download")
+}
