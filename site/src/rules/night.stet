@@ -50,6 +50,13 @@ pub fn Night.correct(edit self, id: Int, seen: Observation, now: Instant) {
   claim keeps_others(old self, self, id)
   claim if (old self).entry(id) is not none { @has(seen) }
 
+  // An entry in the future only leaves it for a time that had come when the entry was written down.
+  claim if (old self).entry(id) is some(before)
+      and (old self).is_in_future(before)
+      and @entry(id) is some(after) {
+    @is_in_future(after) == (@instant_of(after) - before.typed_at > 10)
+  }
+
   at = @entries.find_where(entry => entry.id == id) else return
 
   // The observer has already typed the corrected line, so this one has nothing to add.
