@@ -62,7 +62,11 @@ pub fn Night.correct(edit self, id: Int, seen: Observation, now: Instant) {
   // The observer has already typed the corrected line, so this one has nothing to add.
   if @entries[at].seen != seen and @has(seen) { return @remove(id) }
 
-  if @entries[at].seen.time != seen.time { @entries[at].typed_at = now }
+  // A new time may be a later look's. But an entry in the future is the evidence of a wrong date.
+  if @entries[at].seen.time != seen.time and not @is_in_future(@entries[at]) {
+    @entries[at].typed_at = now
+  }
+
   @entries[at].seen = seen
 }
 

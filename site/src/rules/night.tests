@@ -24,11 +24,19 @@ test "an entry is in the future if it was typed more than ten minutes before it 
 }
 
 test "only a new time makes an entry count as typed again" {
-  var night = night_of(["R Luc 05:00 <F"], typed_at: next_noon() - 9 * 60)
-  night.correct(1, parse_line("R Luc 05:00 <E"), next_noon())
-  expect night.is_in_future(night.entries[0])
+  var night = night_of(["R Luc 02:00 <F"], typed_at: next_noon() - 9 * 60)
+  night.correct(1, parse_line("R Luc 02:00 <E"), next_noon())
+  expect night.entries[0].typed_at == next_noon() - 9 * 60
   night.correct(1, parse_line("R Luc 05:05 <E"), next_noon())
   expect not night.is_in_future(night.entries[0])
+}
+
+test "an entry stays in the future until it has a time that had come when it was typed" {
+  var night = night_of(["R Luc 05:00 <F"], typed_at: next_noon() - 9 * 60)
+  for (line, is_in_future) in [("05:00 <E", true), ("05:05 <E", true), ("02:00 <E", false)] {
+    night.correct(1, parse_line("R Luc {line}"), next_noon())
+    expect night.is_in_future(night.entries[0]) == is_in_future
+  }
 }
 
 test "neither adding nor correcting can put a line in the log twice" {
