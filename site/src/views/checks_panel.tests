@@ -122,3 +122,13 @@ test "correcting a time days later doesn't let the morning's date into the repor
   tab.click("Save")
   expect findings(tab) == ["Is the date right?"] and tab.is_disabled("Download")
 }
+
+test "a mend doesn't drop an entry in favor of a twin that's set aside" {
+  tab = open_new_night()
+  log_lines(tab, ["SS Ard 22:00 B2V3D"])
+  tab.click("Set aside SS Ard at 22:00")
+  log_lines(tab, ["SS Ard 22:00 D3V2B"])
+  tab.click("Mirror it: B(2)V(3)D = 11.36")
+  expect tab.texts(css("#log .standing")) == ["Set aside", "Reversed"]
+  expect tab.has_text(css(".toasts"), "already in the log, but it's set aside")
+}
