@@ -50,6 +50,12 @@ pub fn Night.correct(edit self, id: Int, seen: Observation, now: Instant) {
   claim keeps_others(old self, self, id)
   claim if (old self).entry(id) is not none { @has(seen) }
 
+  // Correcting an entry never takes it out of use: it's as it was, or the new line is in use.
+  claim if (old self).entry(id) is some(before) and not before.is_set_aside {
+    identical(self, old self)
+      or any entry in @entries { entry.seen == seen and not entry.is_set_aside }
+  }
+
   // An entry in the future only leaves it for a time that had come when the entry was written down.
   claim if (old self).entry(id) is some(before)
       and (old self).is_in_future(before)
