@@ -2,6 +2,7 @@
 import json { Json }
 import storage
 import extra/undo
+import widgets/toasts
 import ./device
 import ./rules/checks { Finding }
 import ./rules/clock { Evening, Offset }
@@ -31,10 +32,11 @@ pub live has_own_entries =
 
 fn first_visit() -> Saved { Saved { night: example_night(), is_example: true } }
 
-fn change(make_change: pure fn(edit Night)) {
+fn change<R: Owned>(make_change: pure fn(edit Night) -> R) -> R {
   before = copy @store.value
-  @store.change(saved => make_change(edit saved.night))
+  answer = @store.change(saved => make_change(edit saved.night))
   if @store.value != before { @history.record(before) }
+  answer
 }
 
 fn replace_with(saved: Saved) {
@@ -64,7 +66,9 @@ pub fn add(observations: [Observation]) {
 
 pub fn correct(id: Int, seen: Observation) {
   now = device.now()
-  change(it => it.correct(id, seen, now))
+  if not change(it => it.correct(id, seen, now)) {
+    toasts.show("That line is already in the log, but it's set aside.", kind: :error)
+  }
 }
 
 pub fn remove(id: Int) { change(it => it.remove(id)) }

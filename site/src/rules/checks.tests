@@ -19,7 +19,7 @@ test "a disagreement that was overruled returns when its series changes" {
   var night = night_of(["R Luc 22:00 D4V7E", "R Luc 22:03 C3V7E"])
   overrule_all(edit night)
   expect open_findings(night).is_empty()
-  night.correct(2, notebook.parse_line("R Luc 22:03 C2V8E"), next_noon())
+  expect night.correct(2, notebook.parse_line("R Luc 22:03 C2V8E"), next_noon())
   expect open_findings(night) is [:disagreement(_)]
 }
 

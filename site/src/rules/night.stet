@@ -45,15 +45,17 @@ pub fn Night.add(edit self, seen: Observation, now: Instant) {
   @next_id += 1
 }
 
-// Each of these does nothing if the entry has gone, as when another tab removed it.
-pub fn Night.correct(edit self, id: Int, seen: Observation, now: Instant) {
+// Each of these does nothing if the entry has gone, as when another tab removed it. A correction is
+// refused, and gives false, if another entry has that line and is set aside.
+pub fn Night.correct(edit self, id: Int, seen: Observation, now: Instant) -> Bool {
+  claim result == every it in old @entries { it.id == id or it.seen != seen or not it.is_set_aside }
+  claim result or identical(self, old self)
   claim keeps_others(old self, self, id)
   claim if (old self).entry(id) is not none { @has(seen) }
 
-  // Correcting an entry never takes it out of use: it's as it was, or the new line is in use.
-  claim if (old self).entry(id) is some(before) and not before.is_set_aside {
-    identical(self, old self)
-      or any entry in @entries { entry.seen == seen and not entry.is_set_aside }
+  // An entry is never given up for one that's set aside.
+  claim if result and (old self).entry(id) is some(before) and not before.is_set_aside {
+    any entry in @entries { entry.seen == seen and not entry.is_set_aside }
   }
 
   // An entry in the future only leaves it for a time that had come when the entry was written down.
@@ -63,10 +65,14 @@ pub fn Night.correct(edit self, id: Int, seen: Observation, now: Instant) {
     @is_in_future(after) == (@instant_of(after) - before.typed_at > 10)
   }
 
-  at = @entries.find_where(entry => entry.id == id) else return
+  if @entries.any(it => it.id != id and it.seen == seen and it.is_set_aside) { return false }
+  at = @entries.find_where(entry => entry.id == id) else return true
 
   // The observer has already typed the corrected line, so this one has nothing to add.
-  if @entries[at].seen != seen and @has(seen) { return @remove(id) }
+  if @entries[at].seen != seen and @has(seen) {
+    @remove(id)
+    return true
+  }
 
   // A new time may be a later look's. But an entry in the future is the evidence of a wrong date.
   if @entries[at].seen.time != seen.time and not @is_in_future(@entries[at]) {
@@ -74,6 +80,7 @@ pub fn Night.correct(edit self, id: Int, seen: Observation, now: Instant) {
   }
 
   @entries[at].seen = seen
+  true
 }
 
 pub fn Night.set_aside(edit self, id: Int, is_set_aside: Bool) {
