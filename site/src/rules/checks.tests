@@ -86,3 +86,12 @@ test "an earlier limit doesn't keep two estimates from being compared" {
   night = night_of(["SS Ard 22:00 <A", "SS Ard 22:29 B1V1C", "SS Ard 22:31 E1V1F"])
   expect open_findings(night) is [:disagreement(_)]
 }
+
+test "a surprise that was overruled returns on another clock" {
+  // U Lutrae's eclipse has begun at 22:00, and is at its deepest an hour and a half on.
+  var night = night_of(["U Lut 22:00 A1V1B", "R Luc 22:00 A1V1B"])
+  overrule_all(edit night)
+  expect open_findings(night).is_empty()
+  night.offset = -90
+  expect open_findings(night) is [:surprise(:r_lucernae, _), :surprise(:u_lutrae, _)]
+}
