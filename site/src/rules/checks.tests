@@ -95,3 +95,30 @@ test "a surprise that was overruled returns on another clock" {
   night.offset = -90
   expect open_findings(night) is [:surprise(:r_lucernae, _), :surprise(:u_lutrae, _)]
 }
+
+type Change = date(clock.Evening) | clock(clock.Offset) | add(night.Observation) | remove_first
+
+fn open_surprises(night: Night) -> List<Finding> {
+  open_findings(night).filter(finding => finding is :surprise(_, _))
+}
+
+test "overruling a surprise hides just that one, with the same looks at the same instants" (
+  seen: List<night.Observation>,
+  change: Change,
+) {
+  var log = night_of([])
+  for observation in seen { log.add(observation, next_noon()) }
+
+  overruled = open_surprises(log)
+  keys = overruled.map(finding => finding.key(log))
+  match change {
+    :date(other) => log.evening = other
+    :clock(offset) => log.offset = offset
+    :add(observation) => log.add(observation, next_noon())
+    :remove_first => log.remove(1)
+  }
+
+  raised = open_surprises(log)
+  log.accepted = keys
+  expect open_surprises(log) == raised.filter(finding => not overruled.has(finding))
+}
