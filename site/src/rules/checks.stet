@@ -134,7 +134,7 @@ pub fn Finding.key(self, night: Night) -> Text {
     :daytime(_) => "daytime"
     :reversed(_, _) => "reversed"
     :disagreement(_) => "disagreement"
-    :surprise(_, _) => "surprise {night.evening}"
+    :surprise(_, _) => "surprise {night.evening} {clock.offset_text(night.offset)}"
   }
 
   facts = @entries().map(entry => "{entry.id} {notebook.write_line(entry.seen)}")
