@@ -67,6 +67,16 @@ test "a clock that the observer chose is kept when the date moves" {
   expect tab.value("Your clock") == "345" and tab.count(css(".alert")) == 0
 }
 
+test "a chosen clock is kept even after a date on which the device shares it" {
+  tab = open_in("Europe/London")
+  tab.click("New night")
+  set_evening(tab, "2026-07-08")
+  tab.type("Your clock", "UTC")
+  set_evening(tab, "2026-01-08")
+  set_evening(tab, "2026-07-08")
+  expect tab.value("Your clock") == "0"
+}
+
 test "the example keeps its own clock, even on a device that shares it" {
   tab = open_in("Europe/Berlin")
   set_evening(tab, "2026-07-10")
