@@ -77,6 +77,34 @@ test "a chosen clock is kept even after a date on which the device shares it" {
   expect tab.value("Your clock") == "0"
 }
 
+type Step = to_winter | to_summer | choose_utc | choose_one_ahead | reload
+type Steps = List<Step> where it.size <= 8
+
+test "the clock follows the date only until the observer picks another than the device's" (
+  steps: Steps,
+) {
+  tab = open_in("Europe/London")
+  tab.click("New night")
+  var on_device = "0", chosen: Text? = none
+  for step in steps {
+    match step {
+      :to_winter | :to_summer => {
+        set_evening(tab, if step == :to_winter { "2026-01-08" } else { "2026-07-08" })
+        on_device = if step == :to_winter { "0" } else { "60" }
+      }
+      :choose_utc | :choose_one_ahead => {
+        (label, offset) = if step == :choose_utc { ("UTC", "0") } else { ("UTC+1", "60") }
+        if tab.value("Your clock") == offset { continue }
+        tab.type("Your clock", label)
+        chosen = if offset == on_device { none } else { Text(offset) }
+      }
+      :reload => tab.reload()
+    }
+
+    expect tab.value("Your clock") == (chosen else on_device)
+  }
+}
+
 test "the example keeps its own clock, even on a device that shares it" {
   tab = open_in("Europe/Berlin")
   set_evening(tab, "2026-07-10")
