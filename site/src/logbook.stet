@@ -30,6 +30,11 @@ pub live can_redo = @history.can_redo()
 pub live has_own_entries =
   @current.entries.any(entry => not @is_example or entry.typed_at != example.typed_at())
 
+// The offsets differ if the device has gone to another zone since the night was begun.
+live follows_device = not @is_example
+  and not @current.is_clock_chosen
+  and @current.offset == device.offset_on(@current.evening)
+
 fn first_visit() -> Saved { Saved { night: example_night(), is_example: true } }
 
 fn change<R: Owned>(make_change: pure fn(edit Night) -> R) -> R {
@@ -52,12 +57,14 @@ pub fn show_example() { replace_with(first_visit()) }
 
 // A night that's on the device's clock stays on it, which matters if summer time lies between.
 pub fn move_to(evening: Evening) {
-  follows_device = not @is_example and @current.offset == device.offset_on(@current.evening)
-  offset = if follows_device { device.offset_on(evening) } else { @current.offset }
+  offset = if @follows_device { device.offset_on(evening) } else { @current.offset }
   change(it => (it.evening, it.offset) = (evening, offset))
 }
 
-pub fn set_offset(offset: Offset) { change(it => it.offset = offset) }
+pub fn set_offset(offset: Offset) {
+  is_chosen = offset != device.offset_on(@current.evening)
+  change(it => (it.offset, it.is_clock_chosen) = (offset, is_chosen))
+}
 
 pub fn add(observations: [Observation]) {
   now = device.now()

@@ -19,6 +19,8 @@ pub data Entry { id: Int, seen: Observation, typed_at: Instant, is_set_aside: Bo
 pub type Night {
   pub evening: Evening,
   pub offset: Offset,
+  // The observer picked another clock than the device's, so it doesn't follow summer time.
+  pub is_clock_chosen: Bool = false,
   pub readonly entries: List<Entry> = [],
   // The keys of the doubts that the observer has looked at and overruled.
   pub accepted: List<Text> = [],
