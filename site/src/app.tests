@@ -105,6 +105,17 @@ test "the clock follows the date only until the observer picks another than the 
   }
 }
 
+test "the morning's date is put right on the night that summer time ends" {
+  // It's then 01:15 on 7 November in New York, and the clocks go back at two.
+  tab = open_in("America/New_York")
+  wait(250 * 24h + 20h + 15m)
+  tab.click("New night")
+  set_evening(tab, "2027-11-07")
+  log_limit(tab, "SS Ard", "01:00", "F 13.4")
+  tab.click("Move to 6–7 November 2027")
+  expect findings(tab).is_empty() and tab.has_text(css(".paper"), "2027-11-07 05:00")
+}
+
 test "the example keeps its own clock, even on a device that shares it" {
   tab = open_in("Europe/Berlin")
   set_evening(tab, "2026-07-10")
