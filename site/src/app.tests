@@ -1,5 +1,7 @@
 import test_tabs { BrowserTab, css, open_blank_tab, open_tab, wait }
-import ./views/helpers { findings, log_limit, open_new_night, set_evening }
+import ./rules/forecast
+import ./rules/helpers { evening }
+import ./views/helpers as views { findings, log_limit, log_lines, open_new_night, set_evening }
 
 with test_tabs
 
@@ -114,6 +116,37 @@ test "the morning's date is put right on the night that summer time ends" {
   log_limit(tab, "SS Ard", "01:00", "F 13.4")
   tab.click("Move to 6–7 November 2027")
   expect findings(tab).is_empty() and tab.has_text(css(".paper"), "2027-11-07 05:00")
+}
+
+// U Lutrae as its forecast has it, between A at 8.3 and F at 11.0.
+fn perfect_line(night: clock.Evening, time: clock.ClockTime, offset: clock.Offset) -> Text {
+  truth = forecast.expected(:u_lutrae, clock.instant_of(night, time, offset))
+    else panic("U Lutrae has a forecast")
+  steps = (20 * (truth.units - 830) + 135) / 270
+  "U Lut {clock.time_text(time)} A{steps}V{20 - steps}F"
+}
+
+test "across any change of clocks, the true night is offered, and then nothing is in doubt" {
+  (zone, date, offset) = each(
+    ("America/New_York", "2027-03-13", -300),
+    ("America/New_York", "2027-11-06", -240),
+    ("Europe/London", "2027-03-27", 0),
+    ("Europe/London", "2027-10-30", 60),
+    ("Europe/London", "2028-03-25", 0),
+    ("Australia/Sydney", "2027-04-03", 660),
+    ("Australia/Sydney", "2027-10-02", 600),
+  )
+  night = evening(date)
+
+  // The looks are an hour apart, and are typed at 00:15 under the morning's date.
+  tab = open_in(zone)
+  wait(1m * (clock.instant_of(night, 15, offset) - clock.instant_of(evening("2027-02-28"), 540, 0)))
+  tab.click("New night")
+  set_evening(tab, "{clock.morning_after(night)}")
+  lines = List.filled_by(7, i => perfect_line(night, (18 + i) % 24 * 60, offset))
+  log_lines(tab, lines.map(line => line[..]))
+  tab.click("Move to {clock.night_text(night)}")
+  expect findings(tab).is_empty() and tab.value("Your clock") == "{offset}"
 }
 
 test "the example keeps its own clock, even on a device that shares it" {
