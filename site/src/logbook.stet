@@ -6,8 +6,9 @@ import widgets/toasts
 import ./device
 import ./rules/checks { Finding }
 import ./rules/clock { Evening, Offset }
+import ./rules/dates
 import ./rules/example { example_night }
-import ./rules/night { Night, Observation }
+import ./rules/night { Night, Observation, Zone }
 
 data Saved { night: Night, is_example: Bool }
 Saved is Json
@@ -19,7 +20,8 @@ live store = storage.slot("night", first_visit(), on.outside_change: @history.cl
 live saved_observer = storage.slot("observer", Text(""))
 
 pub live current = @store.value.night
-pub live findings = checks.open_findings(@current)
+pub live zone = zone_on(dates.slips_from(@current.evening))
+pub live findings = checks.open_findings(@current, @zone)
 pub live is_example = @store.value.is_example
 pub live is_unreadable = @store.is_unreadable
 pub live observer = @saved_observer.value
@@ -30,10 +32,13 @@ pub live can_redo = @history.can_redo()
 pub live has_own_entries =
   @current.entries.any(entry => not @is_example or entry.typed_at != example.typed_at())
 
-// The offsets differ if the device has gone to another zone since the night was begun.
-live follows_device = not @is_example
-  and not @current.is_clock_chosen
-  and @current.offset == device.offset_on(@current.evening)
+// A night that's on the device's clock stays on it, which matters if summer time lies between. It
+// isn't on that clock if the device has gone to another zone since.
+fn zone_on(evenings: [Evening]) -> Zone {
+  if @is_example or @current.is_clock_chosen { return Zone {} }
+  if @current.offset != device.offset_on(@current.evening) { return Zone {} }
+  Zone { offsets: Map.of(evenings, evening => (evening, device.offset_on(evening))) }
+}
 
 fn first_visit() -> Saved { Saved { night: example_night(), is_example: true } }
 
@@ -55,9 +60,8 @@ pub fn start_new_night() {
 
 pub fn show_example() { replace_with(first_visit()) }
 
-// A night that's on the device's clock stays on it, which matters if summer time lies between.
 pub fn move_to(evening: Evening) {
-  offset = if @follows_device { device.offset_on(evening) } else { @current.offset }
+  offset = @current.moved_to(evening, zone_on([evening])).offset
   change(it => (it.evening, it.offset) = (evening, offset))
 }
 

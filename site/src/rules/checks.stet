@@ -3,7 +3,7 @@ import ./blame { Cause }
 import ./chart { Star }
 import ./clock
 import ./dates { DateDoubt }
-import ./night { Entry, Night }
+import ./night { Entry, Night, Zone }
 import ./notebook
 import ./series { Series, look_at, series_of }
 import ./sighting { Comparison }
@@ -18,14 +18,14 @@ pub type Finding =
 
 // The findings that haven't been mended or overruled. The date comes first, since it affects the
 // rest, and while it's in doubt it stands in for the forecasts that were missed.
-pub fn open_findings(night: Night) -> List<Finding> {
+pub fn open_findings(night: Night, zone: Zone) -> List<Finding> {
   // No entry drops out of the report without the observer being told, whatever's been overruled.
   claim every entry in night.entries {
     if not entry.is_set_aside and look_at(night, entry) is none { insists_on(result, entry, night) }
   }
 
   var findings = List<Finding>()
-  if open_date_doubt(night) is some(doubt) { findings.push(:date(doubt)) }
+  if open_date_doubt(night, zone) is some(doubt) { findings.push(:date(doubt)) }
   is_date_in_doubt = not findings.is_empty()
 
   findings.append(slips(night))
@@ -49,7 +49,7 @@ spec fn insists_on(findings: [Finding], entry: Entry, night: Night) -> Bool {
   }
 }
 
-pub fn open_date_doubt(night: Night) -> DateDoubt? {
+pub fn open_date_doubt(night: Night, zone: Zone) -> DateDoubt? {
   claim every entry in night.entries {
     if night.is_in_future(entry)
         and not entry.is_set_aside
@@ -58,7 +58,7 @@ pub fn open_date_doubt(night: Night) -> DateDoubt? {
     }
   }
 
-  doubt = try dates.doubt_about(night)
+  doubt = try dates.doubt_about(night, zone)
   if Finding.date(doubt).is_open(night) { doubt } else { none }
 }
 

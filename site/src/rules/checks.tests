@@ -1,41 +1,42 @@
-import ./helpers { evening, next_noon, night_of }
+import ./helpers { evening, next_noon, night_of, one_clock }
 
 fn overrule_all(edit night: Night) {
-  for finding in open_findings(night) { night.accepted.push(finding.key(night)) }
+  for finding in open_findings(night, one_clock) { night.accepted.push(finding.key(night)) }
 }
 
-expect open_findings(night_of([])).is_empty()
-expect open_findings(night_of(["R Luc 22:00 D4V7E", "R Luc 22:05 D1V5F"])).is_empty()
+expect open_findings(night_of([]), one_clock).is_empty()
+expect open_findings(night_of(["R Luc 22:00 D4V7E", "R Luc 22:05 D1V5F"]), one_clock).is_empty()
 
 test "each kind of slip is found, unless its entry is set aside" {
   var night = night_of(["R Luc 22:00 E4V7D", "SS Ard 10:30 <F", "R Luc 01:00 A1V1B"])
-  expect open_findings(night) is [:reversed(_, _), :daytime(_), :surprise(:r_lucernae, [_])]
+  expect open_findings(night, one_clock)
+    is [:reversed(_, _), :daytime(_), :surprise(:r_lucernae, [_])]
   for id in 1..=3 { night.set_aside(id, true) }
 
-  expect open_findings(night).is_empty()
+  expect open_findings(night, one_clock).is_empty()
 }
 
 test "a disagreement that was overruled returns when its series changes" {
   var night = night_of(["R Luc 22:00 D4V7E", "R Luc 22:03 C3V7E"])
   overrule_all(edit night)
-  expect open_findings(night).is_empty()
+  expect open_findings(night, one_clock).is_empty()
   expect night.correct(2, notebook.parse_line("R Luc 22:03 C2V8E"), next_noon())
-  expect open_findings(night) is [:disagreement(_)]
+  expect open_findings(night, one_clock) is [:disagreement(_)]
 }
 
 test "standing by the date leaves the missed forecast to explain" {
   var night = night_of(["U Lut 23:30 E1V2F"], on: "2026-12-10")
-  expect open_findings(night) is [:date(_)]
+  expect open_findings(night, one_clock) is [:date(_)]
   overrule_all(edit night)
-  expect open_findings(night) is [:surprise(:u_lutrae, _)]
-  expect open_findings(night.moved_to(evening("2026-11-12"))) is []
-  expect open_findings(night.moved_to(evening("2026-12-12"))) is [:date(_)]
+  expect open_findings(night, one_clock) is [:surprise(:u_lutrae, _)]
+  expect open_findings(night.moved_to(evening("2026-11-12"), one_clock), one_clock) is []
+  expect open_findings(night.moved_to(evening("2026-12-12"), one_clock), one_clock) is [:date(_)]
 }
 
 test "what's impossible can't be overruled" {
   var night = night_of(["R Luc 22:00 E4V7D", "SS Ard 10:30 <F"], on: "2026-12-12")
   overrule_all(edit night)
-  expect open_findings(night) is [:date(_), :reversed(_, _), :daytime(_)]
+  expect open_findings(night, one_clock) is [:date(_), :reversed(_, _), :daytime(_)]
 }
 
 test "no entry drops out of the report without the observer being told" (
@@ -48,58 +49,61 @@ test "no entry drops out of the report without the observer being told" (
   }
 
   overrule_all(edit log)
-  flagged = open_findings(log).flat_map(finding => finding.entries())
+  flagged = open_findings(log, one_clock).flat_map(finding => finding.entries())
   used = series_of(log).flat_map(series => series.entries())
   expect log.entries.all(entry => used.has(entry) or flagged.has(entry))
 }
 
 test "a limit that contradicts an estimate is a disagreement" {
-  expect open_findings(night_of(["R Luc 22:00 D4V7E", "R Luc 22:05 <E"])) is [:disagreement(_)]
+  expect open_findings(night_of(["R Luc 22:00 D4V7E", "R Luc 22:05 <E"]), one_clock)
+    is [:disagreement(_)]
 }
 
 test "each star that misses its forecast is questioned once, about all of its series" {
   night = night_of(["R Luc 22:00 A1V1B", "U Lut 23:30 A1V1B", "R Luc 01:00 A1V1B"])
-  expect open_findings(night).map(finding => finding.entries().map(entry => entry.id))
+  expect open_findings(night, one_clock).map(finding => finding.entries().map(entry => entry.id))
     == [[1, 3], [2]]
 }
 
 test "standing by one date doesn't vouch for another" {
   var night = night_of(["SS Ard 23:00 <F"], on: "2025-12-11")
   overrule_all(edit night)
-  expect open_findings(night).is_empty()
-  expect open_findings(night.moved_to(evening("2025-12-10"))) is [:date(_)]
+  expect open_findings(night, one_clock).is_empty()
+  expect open_findings(night.moved_to(evening("2025-12-10"), one_clock), one_clock) is [:date(_)]
 }
 
 test "a surprise that was overruled returns on another date" {
   var night = night_of(["R Luc 22:00 A1V1B"])
   overrule_all(edit night)
-  expect open_findings(night).is_empty()
-  expect open_findings(night.moved_to(evening("2026-12-10"))) is [:surprise(:r_lucernae, _)]
+  expect open_findings(night, one_clock).is_empty()
+  expect open_findings(night.moved_to(evening("2026-12-10"), one_clock), one_clock)
+    is [:surprise(:r_lucernae, _)]
 }
 
 test "a series with a look in daytime isn't held against its forecast" {
-  expect open_findings(night_of(["R Luc 06:55 A1V1B"])) is [:surprise(_, _)]
-  expect open_findings(night_of(["R Luc 06:55 A1V1B", "R Luc 07:05 A1V1B"])) is [:daytime(_)]
+  expect open_findings(night_of(["R Luc 06:55 A1V1B"]), one_clock) is [:surprise(_, _)]
+  expect open_findings(night_of(["R Luc 06:55 A1V1B", "R Luc 07:05 A1V1B"]), one_clock)
+    is [:daytime(_)]
 }
 
 test "an earlier limit doesn't keep two estimates from being compared" {
   night = night_of(["SS Ard 22:00 <A", "SS Ard 22:29 B1V1C", "SS Ard 22:31 E1V1F"])
-  expect open_findings(night) is [:disagreement(_)]
+  expect open_findings(night, one_clock) is [:disagreement(_)]
 }
 
 test "a surprise that was overruled returns on another clock" {
   // U Lutrae's eclipse has begun at 22:00, and is at its deepest an hour and a half on.
   var night = night_of(["U Lut 22:00 A1V1B", "R Luc 22:00 A1V1B"])
   overrule_all(edit night)
-  expect open_findings(night).is_empty()
+  expect open_findings(night, one_clock).is_empty()
   night.offset = -90
-  expect open_findings(night) is [:surprise(:r_lucernae, _), :surprise(:u_lutrae, _)]
+  expect open_findings(night, one_clock) is [:surprise(:r_lucernae, _), :surprise(:u_lutrae, _)]
 }
 
 type Change = date(clock.Evening) | clock(clock.Offset) | add(night.Observation) | remove_first
 
 fn open_surprises(night: Night) -> List<Finding> {
-  open_findings(night).filter(finding => finding is :surprise(_, _))
+  open_findings(night, one_clock).filter(finding => finding is :surprise(_, _))
 }
 
 test "overruling a surprise hides just that one, with the same looks at the same instants" (

@@ -2,7 +2,7 @@
 import time
 import ./clock { Evening }
 import ./forecast
-import ./night { Entry, Night }
+import ./night { Entry, Night, Zone }
 import ./series { Series, series_of }
 
 pub const days_to_type_up = 30
@@ -17,31 +17,32 @@ pub type Reason =
 
 pub data DateDoubt { reason: Reason, suggestion: Evening? }
 
-pub fn doubt_about(night: Night) -> DateDoubt? {
+pub fn doubt_about(night: Night, zone: Zone) -> DateDoubt? {
   claim if result?.suggestion is some(other) {
-    other != night.evening and calendar_problem(night.moved_to(other)) is none
+    other != night.evening and calendar_problem(night.moved_to(other, zone)) is none
   }
 
   // The forecasts only question a date if they can offer one that they fit.
   claim if result is some(doubt) and doubt.reason is :forecast {
     not surprises(night).is_empty()
       and doubt.suggestion is some(other)
-      and surprises(night.moved_to(other)).is_empty()
+      and surprises(night.moved_to(other, zone)).is_empty()
   }
 
   // If the day before would do, that's the one offered, whichever others would too.
   claim if result is some(doubt)
       and night.evening.plus_days(-1) is some(day)
       and Evening.of(day) is some(before) {
-    moved = night.moved_to(before)
+    moved = night.moved_to(before, zone)
     if calendar_problem(moved) is none and surprises(moved).is_empty() {
       doubt.suggestion == before
     }
   }
 
-  possible = slips_from(night.evening)
-    .filter(other => other != night.evening and calendar_problem(night.moved_to(other)) is none)
-  fitting = possible.first_where(other => surprises(night.moved_to(other)).is_empty())
+  possible = slips_from(night.evening).filter(
+    other => other != night.evening and calendar_problem(night.moved_to(other, zone)) is none
+  )
+  fitting = possible.first_where(other => surprises(night.moved_to(other, zone)).is_empty())
   if calendar_problem(night) is some(reason) {
     return DateDoubt {
       reason,
@@ -81,7 +82,7 @@ fn calendar_problem(night: Night) -> Reason? {
 
 // The dates that someone may have meant, likeliest first: a day out, the day and the month changed
 // over, or a year or a month out. The day before leads, since it's easy to give the morning's date.
-fn slips_from(evening: Evening) -> List<Evening> {
+pub fn slips_from(evening: Evening) -> List<Evening> {
   claim if evening.plus_days(-1) is some(day) and Evening.of(day) is some(before) {
     result.first() == before and before != evening
   }

@@ -1,6 +1,6 @@
 import time
 import ./clock { Evening }
-import ./night { Night }
+import ./night { Night, Zone }
 import ./notebook
 import ./series { Series, series_of }
 
@@ -8,6 +8,9 @@ pub fn evening(text: Str) -> Evening { time.Date.parse(text) else panic("that is
 
 // Noon on the day after the usual night, when all of that night is in the past.
 pub fn next_noon() -> clock.Instant { clock.instant_of(evening("2026-12-12"), clock.noon, 0) }
+
+// A zone with no summer time.
+pub const one_clock = Zone {}
 
 // A night on Universal Time. Its entries' ids count from 1.
 pub fn night_of(

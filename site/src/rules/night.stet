@@ -33,7 +33,14 @@ pub Night is Json
 
 pub fn Night.new(evening: Evening, offset: Offset) -> Night { Night { evening, offset } }
 
-pub fn Night.moved_to(self, evening: Evening) -> Night { Night { ..self, evening } }
+// The offsets that the observer's clock has on other evenings, which summer time may change. On an
+// evening that isn't listed, it's the same as on the night's own.
+pub data Zone { offsets: Map<Evening, Offset> = Map() }
+
+// The checks try a date this way, and the page takes one this way, so the two can't differ.
+pub fn Night.moved_to(self, evening: Evening, zone: Zone) -> Night {
+  Night { ..self, evening, offset: zone.offsets.get(evening) else @offset }
+}
 
 pub fn Night.add(edit self, seen: Observation, now: Instant) {
   claim if (old self).has(seen) {

@@ -4,7 +4,7 @@ import ./checks
 import ./clock { minutes_after_noon }
 import ./forecast
 import ./magnitude
-import ./night { Night }
+import ./night { Night, Zone }
 import ./series { Series, are_repeats, is_drawn_from, look_at, mismatch, series_of }
 
 pub const association = "Lamplighters' Variable Star Association"
@@ -73,10 +73,10 @@ pub proof fn a_line_stays_between_its_neighbors(
   sum_bounds(estimates, look => look.reading.magnitude().units, from.units, to.units)
 }
 
-pub fn write(night: Night, observer: Str) -> Text {
+pub fn write(night: Night, zone: Zone, observer: Str) -> Text {
   rows = lines_of(night).map(cells)
   body = if rows.is_empty() { ["There's nothing to report yet."] } else { align([headings] + rows) }
-  parts = [heading(night, observer), body, notes(night), legend()]
+  parts = [heading(night, observer), body, notes(night, zone), legend()]
   parts.filter(part => not part.is_empty()).map(part => part.join("\n")).join("\n\n") + "\n"
 }
 
@@ -148,9 +148,9 @@ fn remarks(series: Series) -> List<Text> {
   found
 }
 
-fn notes(night: Night) -> List<Text> {
+fn notes(night: Night, zone: Zone) -> List<Text> {
   var found = List<Text>()
-  if checks.open_date_doubt(night) is not none { found.push("The night's date is in doubt.") }
+  if checks.open_date_doubt(night, zone) is not none { found.push("The night's date is in doubt.") }
   left_out = night.entries.count(entry => look_at(night, entry) is none)
   if left_out > 0 {
     found.push(

@@ -1,6 +1,6 @@
 import ./chart { Star }
 import ./clock { ClockTime, Evening, Offset }
-import ./helpers { next_noon, night_of, only_series }
+import ./helpers { next_noon, night_of, one_clock, only_series }
 import ./sighting { Sighting }
 import ./notebook
 
@@ -17,7 +17,7 @@ test "the report has a line for each series, in true order" {
     "U Lut 23:02 A1V1B",
   ])
   night.offset = 60
-  expect write(night, " Ada Okafor ") == """
+  expect write(night, one_clock, " Ada Okafor ") == """
     LAMPLIGHTERS' VARIABLE STAR ASSOCIATION
     Observer  Ada Okafor
     Night     11–12 December 2026, clock on UTC+1
@@ -44,11 +44,12 @@ test "looks that disagree aren't also held against the forecast" {
 
 test "an entry in the future is counted among those left out" {
   night = night_of(["SS Ard 02:00 <F", "SS Ard 04:00 <F"], typed_at: next_noon() - 9 * 60)
-  expect notes(night) == ["The night's date is in doubt.", "Left out: 1 of 2 entries in the log."]
+  expect notes(night, one_clock)
+    == ["The night's date is in doubt.", "Left out: 1 of 2 entries in the log."]
 }
 
-expect write(night_of([]), "").contains("Observer  (not given)")
-expect write(night_of([]), "").contains("There's nothing to report yet.")
+expect write(night_of([]), one_clock, "").contains("Observer  (not given)")
+expect write(night_of([]), one_clock, "").contains("There's nothing to report yet.")
 
 // The rest of this file is a plain model of the report, written from README.md. It goes from typed
 // lines to printed rows, and so covers the reading and the printing, where the proofs stop. It has
@@ -165,7 +166,8 @@ test "typed lines give the rows that a plain model does" (
   }
 
   rows = plain_groups(looks).map(group => plain_row(group, evening, offset))
-  printed = write(log, "").lines().filter(line => Star.all.any(it => line.starts_with(it.short)))
+  printed =
+    write(log, one_clock, "").lines().filter(line => Star.all.any(it => line.starts_with(it.short)))
   expect printed.map(line => line.words().list()[..8].join(" "))
     == rows.sorted_by(row => row.0).map(row => row.1)
 }
