@@ -96,3 +96,9 @@ test "reversed steps are suspected just when swapping them in the log would brin
   expect causes_of(series).has(:steps_reversed(series.looks[0].entry))
     == (mended.agrees() and not series.agrees())
 }
+
+test "the mistaken neighbor is found when every look used it" {
+  // The star is 10.8, and both looks used the 9.9 star for C.
+  series = only_series(["R Luc 22:00 C9V1E", "R Luc 22:03 C2V3F"])
+  expect causes_of(series)[0] is :lookalike(:c, _)
+}
