@@ -102,3 +102,20 @@ test "the mistaken neighbor is found when every look used it" {
   series = only_series(["R Luc 22:00 C9V1E", "R Luc 22:03 C2V3F"])
   expect causes_of(series)[0] is :lookalike(:c, _)
 }
+
+test "whichever two looks a lookalike sets at odds, it's among the causes" {
+  star = each(Star.all)
+  pairs = Letter.all.flat_map(one => Letter.all.map(other => (one, other)))
+  for letter in Letter.all {
+    planted = Cause.lookalike(letter, chart.lookalike(star, letter) else continue)
+    for truth in star.magnitude_of(:a).units + 5..star.magnitude_of(:f).units by 10 {
+      lines = pairs.filter_map(pair => perfect_line(star, truth, pair, planted))
+      for i, line in lines {
+        for earlier in lines[..i] {
+          series = only_series([earlier[..], line[..]])
+          expect series.agrees() or causes_of(series).has(planted)
+        }
+      }
+    }
+  }
+}
