@@ -39,14 +39,18 @@ pub fn causes_of(series: Series) -> List<Cause> {
   causes
 }
 
-// A cause has to leave some look alone, or there would be nothing to hold the others against.
+// There has to be something to hold a cause against: a look that it leaves alone, or looks that
+// used different neighbors. If they all used the same two, any narrower gap would make them agree.
 fn explains(cause: Cause, series: Series) -> Bool {
   claim if result {
-    (any look in series.looks { cause.touches(look.entry) })
-      and any look in series.looks { not cause.touches(look.entry) }
+    any look in series.looks { cause.touches(look.entry) }
   }
 
-  0 < witnesses(cause, series) < series.looks.size and mismatch_under(cause, series) <= tolerance
+  letters = series.looks[0].entry.seen.sighting.letters()
+  untouched = witnesses(cause, series)
+  untouched < series.looks.size
+    and (untouched > 0 or series.looks.any(look => look.entry.seen.sighting.letters() != letters))
+    and mismatch_under(cause, series) <= tolerance
 }
 
 fn witnesses(cause: Cause, series: Series) -> Int {

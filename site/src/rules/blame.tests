@@ -50,7 +50,7 @@ test "every lookalike on every chart is blamed when a perfect observer uses it" 
     for truth in star.magnitude_of(:a).units + 5..star.magnitude_of(:f).units by 10 {
       lines = pairs.filter_map(pair => perfect_line(star, truth, pair, planted))
       series = only_series(lines.map(line => line[..]))
-      if series.agrees() or witnesses(planted, series) == 0 { continue }
+      if series.agrees() { continue }
       expect causes_of(series)[0] == planted
       caught += 1
     }
