@@ -34,3 +34,17 @@ test "lines that are in the log already aren't counted" {
   tab.type(field, "SS Ard 02:40 <F")
   expect tab.is_disabled("Add 0 entries")
 }
+
+test "lines that haven't been logged yet outlast a reload, and a closed tab" {
+  lines = "R Luc 23:40 B3V2D\nR Luc 25:00 <E"
+  tab = open_new_night()
+  tab.click("Type several lines")
+  tab.type(field, lines)
+  tab.reload()
+  tab.click("Type several lines")
+  expect tab.value(field) == lines
+  tab.close()
+  later = open_tab("/")
+  later.click("Type several lines")
+  expect later.value(field) == lines
+}
