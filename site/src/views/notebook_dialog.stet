@@ -1,5 +1,6 @@
 // The quick way in: a whole page of the notebook, typed or pasted in shorthand.
 import icons { Icon }
+import storage
 import widgets/dialog
 import widgets/toasts
 import ../logbook
@@ -7,28 +8,28 @@ import ../rules/notebook
 
 const sample = "R Luc 23:40 B(3)V(2)D\nW Fus 0:15 A1V4C\nSS Ard 1:30 am <E"
 
+// This may be a whole night's typing, so it's saved until it's logged.
+live text = storage.slot("notebook", Text(""))
+
 pub view NotebookButton() {
   var is_open = false
-
-  // The text is kept out here, so that closing the dialog by accident doesn't lose it.
-  var text = ""
 
   <button class="small" on.click={@is_open = true}>
     <Icon name={icons.notebook_pen}/>"Type several lines"
   </button>
   if @is_open {
-    <NotebookDialog text={edit @text} on.close={@is_open = false}/>
+    <NotebookDialog on.close={@is_open = false}/>
   }
 }
 
-view NotebookDialog(edit text: Text, on.close) {
-  live page = notebook.parse_page(@text, logbook.current)
+view NotebookDialog(on.close) {
+  live page = notebook.parse_page(@text.value, logbook.current)
   live entries = @page.observations.size.with_noun("entry", "entries")
 
   fn add() {
     toasts.show("Logged {@entries}.", kind: :success)
     logbook.add(copy @page.observations)
-    @text = ""
+    @text.set("")
     on.close()
   }
 
@@ -39,7 +40,8 @@ view NotebookDialog(edit text: Text, on.close) {
         "One observation on each line"
         <textarea
           class="lines"
-          value={edit @text}
+          value={@text.value}
+          on.input={@text.set(value)}
           placeholder={sample}
           spellcheck="false"
           autofocus
