@@ -46,6 +46,13 @@ fn explains(cause: Cause, series: Series) -> Bool {
     any look in series.looks { cause.touches(look.entry) }
   }
 
+  claim if result {
+    any look in series.looks {
+      not cause.touches(look.entry)
+        or look.entry.seen.sighting.letters() != series.looks[0].entry.seen.sighting.letters()
+    }
+  }
+
   letters = series.looks[0].entry.seen.sighting.letters()
   untouched = witnesses(cause, series)
   untouched < series.looks.size
