@@ -60,5 +60,3 @@ pub fn in_tenths(magnitude: Magnitude) -> Text {
   tenths = (magnitude.units + 5) / 10
   "{tenths / 10}.{tenths % 10}"
 }
-
-pub fn as_float(magnitude: Magnitude) -> F64 { F64(magnitude.units) / 100.0 }
