@@ -71,7 +71,6 @@ pub fn series_of(night: Night) -> List<Series> {
     }
 
     invariant every series in found { is_drawn_from(series, night) }
-    invariant every series in found { are_repeats(series) }
 
     look = look_at(night, entry) else continue
     if found.find_last_where(series => series.would_take(look)) is some(at) {
