@@ -1,5 +1,5 @@
 import test_tabs { BrowserTab, css, open_tab, role }
-import ./helpers { findings, log_lines, open_new_night }
+import ./helpers { findings, log_lines, open_new_night, rows }
 
 with test_tabs
 
@@ -77,4 +77,66 @@ test "when nothing explains a disagreement, each of its looks can be corrected" 
   log_lines(tab, ["R Luc 22:00 B1V9D", "R Luc 22:03 B5V5D"])
   expect tab.texts(css(".finding button"))
     == ["Correct the 22:00 entry", "Correct the 22:03 entry", "Report as uncertain"]
+}
+
+fn open_with(lines: [Str]) -> BrowserTab {
+  tab = open_new_night()
+  log_lines(tab, lines)
+  tab
+}
+
+test "looks that conflict across the end of a series make both lines uncertain, with one check" {
+  last = each("22:31", "22:59")
+  tab = open_with(["SS Ard 22:00 B5V5C", "SS Ard 22:29 B5V5C", "SS Ard {last} E5V5F"])
+  marked = ["22:15 11.2: 2 BC looks differ by 1.95", "{last} 13.1: 1 EF looks differ by 1.95"]
+  expect rows(tab) == marked
+  expect findings(tab).size == 1 and tab.texts(css(".diagram .time")) == ["22:29", last]
+  expect tab.texts(css("#log .standing")) == ["Disagrees", "Disagrees", "Disagrees"]
+  tab.click("Report as uncertain")
+  expect findings(tab).is_empty() and rows(tab) == marked
+}
+
+test "looks that are over the star's minutes apart aren't compared" {
+  tab = open_with(["SS Ard 22:00 B5V5C", "SS Ard 22:29 B5V5C", "SS Ard 23:00 E5V5F"])
+  expect rows(tab) == ["22:15 11.2 2 BC", "23:00 13.1 1 EF"] and findings(tab).is_empty()
+}
+
+test "looks agree across the end of a series up to three tenths apart" {
+  tab = open_with(["SS Ard 22:00 B0V7C", "SS Ard 22:29 B0V7C", "SS Ard 22:31 B3V4C"])
+  expect rows(tab) == ["22:15 10.8 2 BC", "22:31 11.1 1 BC"] and findings(tab).is_empty()
+}
+
+test "removing the look that conflicts leaves the other line sure" {
+  tab = open_with(["SS Ard 22:00 B0V7C", "SS Ard 22:29 B0V7C", "SS Ard 22:31 B4V3C"])
+  expect rows(tab)
+    == ["22:15 10.8: 2 BC looks differ by 0.40", "22:31 11.2: 1 BC looks differ by 0.40"]
+  tab.click("Remove SS Ard at 22:31")
+  expect rows(tab) == ["22:15 10.8 2 BC"] and findings(tab).is_empty()
+}
+
+test "a line of limits that the next line contradicts gets the remark, and stays a limit" {
+  tab = open_with(["SS Ard 23:30 <F", "SS Ard 23:55 <F", "SS Ard 00:05 B5V5C"])
+  expect rows(tab)
+    == ["23:30 <13.4 1 F not seen; looks differ by 2.25", "00:05 11.2: 1 BC looks differ by 2.25"]
+  expect findings(tab).size == 1 and tab.texts(css(".diagram .time")) == ["23:55", "00:05"]
+}
+
+test "a line of limits agrees with a fainter estimate in the next" {
+  tab = open_with(["SS Ard 23:30 <A", "SS Ard 23:55 <A", "SS Ard 00:05 B5V5C"])
+  expect rows(tab) == ["23:30 <10.1 1 A not seen", "00:05 11.2 1 BC"] and findings(tab).is_empty()
+}
+
+test "lines that disagree aren't held against the forecast, and the mend is for their pair alone" {
+  tab = open_with(["U Lut 22:00 A3V2B", "U Lut 22:08 A3V2B", "U Lut 22:18 C5V5D"])
+  expect rows(tab)
+    == ["22:04 8.6: 2 AB looks differ by 1.00", "22:18 9.6: 1 CD looks differ by 1.00"]
+  expect findings(tab) == ["U Lut: neighbor B may be mistaken"]
+  tab.click("Set aside 1 look with B")
+  expect tab.texts(css("#log .standing")) == ["Single look", "Set aside", "Single look"]
+}
+
+test "U Lutrae's looks aren't compared once they're over ten minutes apart" {
+  tab = open_with(["U Lut 22:00 A3V2B", "U Lut 22:08 A3V2B", "U Lut 22:19 C5V5D"])
+  expect rows(tab) == ["22:04 8.6 2 AB", "22:19 9.6 1 CD forecast 8.6"]
+  expect findings(tab) == ["Was that really U Lutrae?"]
 }

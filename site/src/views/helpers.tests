@@ -1,4 +1,5 @@
 import test_tabs { BrowserTab, css, open_tab, role, wait }
+import ../rules/chart { Star }
 
 // The tests' clock starts at 09:00 UTC on 1 March 2027, so this is the night of 28 February.
 pub fn open_new_night() -> BrowserTab {
@@ -27,3 +28,11 @@ pub fn log_lines(tab: BrowserTab, lines: [Str]) {
 }
 
 pub fn findings(tab: BrowserTab) -> List<Text> { tab.texts(css(".finding h3")) }
+
+// The rows of the report as it's copied, each from its time on.
+pub fn rows(tab: BrowserTab) -> List<Text> {
+  tab.click("Copy")
+  report = tab.copied() else panic("the report should be copied")
+  lines = report.lines().filter(line => Star.all.any(star => line.starts_with(star.short)))
+  lines.map(line => line.words().list()[4..].join(" "))
+}
