@@ -4,7 +4,7 @@ import ./checks
 import ./clock { minutes_after_noon }
 import ./forecast
 import ./magnitude
-import ./night { Night, Zone }
+import ./night { Entry, Night, Zone }
 import ./series { Series, are_repeats, is_drawn_from, look_at, mismatch, series_of }
 
 pub const association = "Lamplighters' Variable Star Association"
@@ -71,6 +71,25 @@ pub proof fn a_line_stays_between_its_neighbors(
   prove from.units % 10 == 0 and to.units % 10 == 0
   estimates = line.looks.filter(look => look.reading is :estimate(_))
   sum_bounds(estimates, look => look.reading.magnitude().units, from.units, to.units)
+}
+
+// An estimate never goes out as sure if another of its star, within that star's minutes, is over
+// three tenths from it. It doesn't matter which lines they fall in, or what's been overruled.
+pub proof fn estimates_at_odds_never_go_out_as_sure(
+  night: Night,
+  line: Series,
+  one: Entry,
+  other: Entry,
+) {
+  require lines_of(night).has(line) and any look in line.looks { look.entry == one }
+  require night.entries.has(other) and not other.is_set_aside and not night.is_in_future(other)
+  require other.seen.star == one.seen.star
+  require (night.instant_of(other) - night.instant_of(one)).abs() <= one.seen.star.repeat_minutes
+  require one.reading() is some(:estimate(first))
+    and other.reading() is some(:estimate(second))
+    and (first.units - second.units).abs() > 30
+
+  claim magnitude_text(line).ends_with(":")
 }
 
 pub fn write(night: Night, zone: Zone, observer: Str) -> Text {

@@ -95,10 +95,14 @@ fn plain_look(jotting: Jotting, time: Int) -> Plain? {
   }
 }
 
+fn plain_span(star: Star) -> Int {
+  if star == :u_lutrae { 10 } else { 30 }
+}
+
 fn plain_groups(looks: [Plain]) -> List<List<Plain>> {
   var left = looks.sorted_by(look => look.minute), groups = List<List<Plain>>()
   while copy left.first() is some(first) {
-    span = if first.star == :u_lutrae { 10 } else { 30 }
+    span = plain_span(first.star)
     estimates = left.filter(look => look.star == first.star and not look.is_limit)
     start = estimates.map(look => look.minute).first_where(minute => minute <= first.minute + span)
     until = (start else first.minute) + span
@@ -107,6 +111,29 @@ fn plain_groups(looks: [Plain]) -> List<List<Plain>> {
   }
 
   groups
+}
+
+// A limit only says that the star was no brighter.
+fn plain_conflict(one: Plain, other: Plain) -> Int {
+  (brighter, fainter) = if one.hundredths < other.hundredths { (one, other) } else { (other, one) }
+  if brighter.is_limit { 0 } else { fainter.hundredths - brighter.hundredths }
+}
+
+fn are_close(one: Plain, other: Plain) -> Bool {
+  one.star == other.star and (one.minute - other.minute).abs() <= plain_span(one.star)
+}
+
+fn plain_gap(group: [Plain], looks: [Plain]) -> Int {
+  var worst = 0
+  for one in group {
+    for other in looks {
+      if group.has(other) or are_close(one, other) {
+        worst = max(worst, plain_conflict(one, other))
+      }
+    }
+  }
+
+  worst
 }
 
 // The Julian day that begins at this date's noon, by Fliegel and Van Flandern's formula.
@@ -120,8 +147,8 @@ fn julian_day(date: Evening) -> Int {
     - 32075
 }
 
-// A row as far as its remarks, with the minute that it's sorted by.
-fn plain_row(group: [Plain], evening: Evening, offset: Int) -> (Int, Text) {
+// A row, with the minute that it's sorted by. Its only remark is the one on looks that differ.
+fn plain_row(group: [Plain], gap: Int, evening: Evening, offset: Int) -> (Int, Text) {
   seen = group.filter(look => not look.is_limit)
   faintest = group.map(look => look.hundredths).max() else panic("a group isn't empty")
   used = if seen.is_empty() { group.filter(look => look.hundredths == faintest) } else { seen }
@@ -138,10 +165,19 @@ fn plain_row(group: [Plain], evening: Evening, offset: Int) -> (Int, Text) {
   tenths = nearest(counted.sum(look => look.hundredths), 10 * counted.size)
   figure = (if seen.is_empty() { "<" } else { "" })
     + (F64(tenths) / 10.0).to_fixed(1)
-    + (if seen.any(look => faintest - look.hundredths > 30) { ":" } else { "" })
+    + (if gap > 30 and not seen.is_empty() { ":" } else { "" })
   letters = Letter.all.filter(letter => used.any(look => look.letters.has(letter)))
   neighbors = letters.map(letter => letter.name.upper_ascii()).join("")
-  (minute, "{group[0].star.short} {when} {figure} {counted.size} {neighbors}")
+  remark = if gap > 30 { "looks differ by {(F64(gap) / 100.0).to_fixed(2)}" } else { "" }
+  (minute, "{group[0].star.short} {when} {figure} {counted.size} {neighbors} {remark}")
+}
+
+// A printed row, without the remarks that the model leaves out.
+fn modeled_part(row: Str) -> Text {
+  words = row.words().list()
+  remarks = words[8..].join(" ")
+  kept = remarks.split_text("; ").list().filter(remark => remark.starts_with("looks differ"))
+  "{words[..8].join(" ")} {kept.join("; ")}"
 }
 
 test "typed lines give the rows that a plain model does" (
@@ -153,7 +189,11 @@ test "typed lines give the rows that a plain model does" (
   // Around midnight, around the noon at which a night ends and begins, and anywhere else.
   around = each(0, 720, any_time)
   var lines = List<Text>(), looks = List<Plain>()
-  for jotting in jottings {
+
+  // Looks at a single star often meet across the end of a series.
+  is_one_star = each(false, true)
+  for drawn in jottings {
+    jotting = if is_one_star { Jotting { ..drawn, star: jottings[0].star } } else { drawn }
     time = (around + jotting.minutes_out).floor_mod(1440)
     if lines.has(typed_line(jotting, time)) { continue }
     lines.push(typed_line(jotting, time))
@@ -165,11 +205,11 @@ test "typed lines give the rows that a plain model does" (
     log.add(seen, clock.instant_of(evening, 719, offset))
   }
 
-  rows = plain_groups(looks).map(group => plain_row(group, evening, offset))
+  rows =
+    plain_groups(looks).map(group => plain_row(group, plain_gap(group, looks), evening, offset))
   printed =
     write(log, one_clock, "").lines().filter(line => Star.all.any(it => line.starts_with(it.short)))
-  expect printed.map(line => line.words().list()[..8].join(" "))
-    == rows.sorted_by(row => row.0).map(row => row.1)
+  expect printed.map(modeled_part) == rows.sorted_by(row => row.0).map(row => row.1)
 }
 
 // The lines on which a star was seen, with the estimates behind each.
