@@ -5,6 +5,7 @@ import ./clock
 import ./dates { DateDoubt }
 import ./night { Entry, Night, Zone }
 import ./notebook
+import ./seam
 import ./series { Series, look_at, series_of }
 import ./sighting { Comparison }
 
@@ -12,6 +13,7 @@ pub type Finding =
   | date(DateDoubt)
   | daytime(Entry)
   | reversed(Entry, Comparison)
+  // A series, or the worst pair of looks across the end of one.
   | disagreement(Series)
   // These series of one star missed its forecast.
   | surprise(Star, List<Series>)
@@ -29,14 +31,14 @@ pub fn open_findings(night: Night, zone: Zone) -> List<Finding> {
   is_date_in_doubt = not findings.is_empty()
 
   findings.append(slips(night))
-  for series in series_of(night) {
+  for series in disagreements(night) {
     invariant every entry in night.entries {
       if not entry.is_set_aside and look_at(night, entry) is none {
         insists_on(findings, entry, night)
       }
     }
 
-    if not series.agrees() { findings.push(:disagreement(series)) }
+    findings.push(:disagreement(series))
   }
 
   if not is_date_in_doubt { findings.append(surprises_by_star(night)) }
@@ -86,6 +88,22 @@ spec fn has_slips_of(findings: [Finding], entry: Entry) -> Bool {
     and if entry.seen.sighting is :between(comparison) and entry.reading() is none {
       findings.has(:reversed(entry, comparison))
     }
+}
+
+// Two series that conflict are shown by their worst pair of looks, as if that were a series.
+fn disagreements(night: Night) -> List<Series> {
+  all_series = series_of(night)
+  var found = List<Series>()
+  for at, series in all_series {
+    if not series.agrees() { found.push(series) }
+    for later in all_series[at + 1..] {
+      (first, second) = seam.worst_pair(series, later) else continue
+      pair = Series { star: series.star, looks: [first, second] }
+      if not pair.agrees() { found.push(pair) }
+    }
+  }
+
+  found
 }
 
 fn surprises_by_star(night: Night) -> List<Finding> {

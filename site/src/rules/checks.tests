@@ -126,3 +126,54 @@ test "overruling a surprise hides just that one, with the same looks at the same
   log.accepted = keys
   expect open_surprises(log) == raised.filter(finding => not overruled.has(finding))
 }
+
+fn disagreeing_ids(night: Night) -> List<List<Int>> {
+  open = open_findings(night, one_clock).filter(finding => finding is :disagreement(_))
+  open.map(finding => finding.entries().map(entry => entry.id))
+}
+
+test "two lines have one check, for their worst pair that's close enough to compare" {
+  lines = ["SS Ard 22:00 B3V4C", "SS Ard 22:20 B4V3C", "SS Ard 22:29 B5V2C"]
+  expect disagreeing_ids(night_of(lines + ["SS Ard 22:31 E1V1F", "SS Ard 22:50 <F"])) == [[2, 5]]
+}
+
+test "of pairs that are as bad, the first look that's earliest wins, and then the second" {
+  lines = ["SS Ard 22:00 B1V1C", "SS Ard 22:29 B1V1C", "SS Ard 22:20 B1V1C"]
+  expect disagreeing_ids(night_of(lines + ["SS Ard 22:40 E1V1F", "SS Ard 22:35 E1V1F"])) == [[3, 5]]
+
+  // Both first looks are at 22:29, so it's the second looks that decide.
+  crossed = ["SS Ard 22:00 <A", "SS Ard 21:59 B1V1C", "SS Ard 22:29 B0V1C", "SS Ard 22:29 B1V0C"]
+  expect disagreeing_ids(night_of(crossed + ["SS Ard 22:40 B1V0C", "SS Ard 22:35 B0V1C"]))
+    .has([4, 6])
+}
+
+test "a disagreement inside either series keeps its own check" {
+  lines = ["SS Ard 22:00 A1V1B", "SS Ard 22:29 B1V1C", "SS Ard 22:31 D1V1E", "SS Ard 23:01 E1V1F"]
+  expect disagreeing_ids(night_of(lines)) == [[1, 2], [2, 3], [3, 4]]
+}
+
+test "a line that conflicts across both of its ends has a check for each" {
+  lines = ["SS Ard 22:00 B1V1C", "SS Ard 22:29 B1V1C", "SS Ard 22:31 D1V1E", "SS Ard 23:01 D1V1E"]
+  expect disagreeing_ids(night_of(lines + ["SS Ard 23:02 E1V1F"])) == [[2, 3], [4, 5]]
+}
+
+test "a check across the end of a series returns just when its pair changes" {
+  var night = night_of(["SS Ard 22:00 B5V5C", "SS Ard 22:29 B5V5C", "SS Ard 22:31 E5V5F"])
+  overrule_all(edit night)
+  night.add(notebook.parse_line("SS Ard 22:35 E4V6F"), next_noon())
+  expect disagreeing_ids(night).is_empty()
+
+  var corrected = copy night
+  expect corrected.correct(2, notebook.parse_line("SS Ard 22:28 B5V5C"), next_noon())
+  expect disagreeing_ids(corrected) == [[2, 3]]
+  night.add(notebook.parse_line("SS Ard 22:36 E6V4F"), next_noon())
+  expect disagreeing_ids(night) == [[2, 5]]
+}
+
+test "lines that disagree across an end say nothing about the date" {
+  // U Lutrae was in eclipse on the next night.
+  lines = ["U Lut 23:20 E1V2F", "U Lut 23:30 E1V2F"]
+  expect open_findings(night_of(lines, on: "2026-12-10"), one_clock) is [:date(_)]
+  expect open_findings(night_of(lines + ["U Lut 23:31 D1V1E"], on: "2026-12-10"), one_clock)
+    is [:disagreement(_)]
+}

@@ -56,7 +56,7 @@ pub fn doubt_about(night: Night, zone: Zone) -> DateDoubt? {
 
 // The series that miss their forecasts, leaving out those that are already suspect.
 pub fn surprises(night: Night) -> List<Series> {
-  sound = series_of(night).filter(series => series.agrees() and not series.has_daytime_look())
+  sound = series_of(night).filter(series => series.is_sure() and not series.has_daytime_look())
   sound.filter(series => forecast.missed_by(series.star, series.outcome()) is not none)
 }
 

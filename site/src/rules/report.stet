@@ -5,7 +5,8 @@ import ./clock { minutes_after_noon }
 import ./forecast
 import ./magnitude
 import ./night { Entry, Night, Zone }
-import ./series { Series, are_repeats, is_drawn_from, look_at, mismatch, series_of }
+import ./seam
+import ./series { Series, are_repeats, is_drawn_from, look_at, series_of }
 
 pub const association = "Lamplighters' Variable Star Association"
 
@@ -90,6 +91,37 @@ pub proof fn estimates_at_odds_never_go_out_as_sure(
     and (first.units - second.units).abs() > 30
 
   claim magnitude_text(line).ends_with(":")
+
+  // The other entry is in this line or another, and either way the two are compared.
+  all_series = series_of(night)
+  prove all_series.has(line)
+  prove series.times_used(other, all_series) == 1
+  prove any its_line in all_series {
+    any look in its_line.looks { look.entry == other }
+  }
+
+  prove is_drawn_from(line, night) and are_repeats(line)
+  look = look_at(night, one) else return
+  other_look = look_at(night, other) else return
+  prove every it in all_series {
+    every its_look in it.looks {
+      if its_look.entry == other { its_look == other_look }
+    }
+  }
+
+  prove any it in all_series { it.looks.has(other_look) }
+  its_line = all_series.first_where(it => it.looks.has(other_look)) else return
+  prove is_drawn_from(its_line, night) and are_repeats(its_line)
+  prove line.looks.has(look) and its_line.looks.has(other_look)
+  prove its_line.star == line.star
+  prove all_series.has(its_line)
+  prove (look.instant - other_look.instant).abs() <= line.star.repeat_minutes
+  prove seam.contradicts(look, other_look) or seam.contradicts(other_look, look)
+  prove if its_line.looks != line.looks { seam.are_compared(line, its_line, look, other_look) }
+  prove if its_line.looks == line.looks { not line.agrees() }
+  prove if its_line.looks != line.looks { not seam.agrees_across(line, all_series) }
+  prove not line.is_sure()
+  prove line.outcome().reading is :estimate(_)
 }
 
 pub fn write(night: Night, zone: Zone, observer: Str) -> Text {
@@ -128,7 +160,7 @@ pub fn magnitude_text(series: Series) -> Text {
     result
       == if every look in series.looks { look.reading is :limit(_) } {
         "<{figure}"
-      } else if series.agrees() {
+      } else if series.is_sure() {
         figure
       } else {
         "{figure}:"
@@ -136,7 +168,7 @@ pub fn magnitude_text(series: Series) -> Text {
   }
 
   match series.outcome().reading {
-    :estimate(mean) => magnitude.in_tenths(mean) + (if series.agrees() { "" } else { ":" })
+    :estimate(mean) => magnitude.in_tenths(mean) + (if series.is_sure() { "" } else { ":" })
     :limit(limit) => "<{magnitude.in_tenths(limit)}"
   }
 }
@@ -157,8 +189,8 @@ fn remarks(series: Series) -> List<Text> {
   outcome = series.outcome()
   var found = List<Text>()
   if outcome.reading is :limit(_) { found.push("not seen") }
-  if not series.agrees() {
-    found.push("looks differ by {mismatch(series.readings())}")
+  if not series.is_sure() {
+    found.push("looks differ by {series.gap()}")
   } else if forecast.missed_by(series.star, outcome) is some(expected) {
     found.push("forecast {magnitude.in_tenths(expected)}")
   }

@@ -212,6 +212,48 @@ test "typed lines give the rows that a plain model does" (
   expect printed.map(modeled_part) == rows.sorted_by(row => row.0).map(row => row.1)
 }
 
+// The minutes of the looks that each check shows: a group that disagrees, and then its worst pair
+// with each later group.
+fn plain_checks(groups: [List<Plain>]) -> List<List<Int>> {
+  var shown = List<List<Int>>()
+  for at, group in groups {
+    if plain_gap(group, group) > 30 { shown.push(group.map(look => look.minute)) }
+    for later in groups[at + 1..] {
+      var pairs = List<(Int, Int, Int)>()
+      for one in group {
+        for other in later {
+          if are_close(one, other) and plain_conflict(one, other) > 30 {
+            pairs.push((-plain_conflict(one, other), one.minute, other.minute))
+          }
+        }
+      }
+
+      if pairs.min() is some((_, first, second)) { shown.push([first, second]) }
+    }
+  }
+
+  shown
+}
+
+test "the checks show the disagreements that a plain model finds" (
+  star: Star,
+  drawn: List<(MinutesOut, Sighting)>,
+) {
+  var log = night_of([]), looks = List<Plain>()
+  for (minutes_out, sighting) in drawn {
+    seen = night.Observation { star, time: minutes_out.floor_mod(1440), sighting }
+    if log.has(seen) { continue }
+    log.add(seen, next_noon())
+    if plain_look(Jotting { star, minutes_out, sighting }, seen.time) is some(look) {
+      looks.push(look)
+    }
+  }
+
+  found = checks.open_findings(log, one_clock).filter(finding => finding is :disagreement(_))
+  expect found.map(it => it.entries().map(entry => clock.minute_of_night(entry.seen.time) - 720))
+    == plain_checks(plain_groups(looks))
+}
+
 // The lines on which a star was seen, with the estimates behind each.
 fn averages(night: Night) -> List<(series.Outcome, List<Int>)> {
   lines = lines_of(night).filter(line => line.outcome().reading is :estimate(_))

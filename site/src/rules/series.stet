@@ -3,6 +3,7 @@ import ./chart { Star }
 import ./clock { Instant, minutes_after_noon }
 import ./magnitude { Magnitude }
 import ./night { Entry, Night, each_entry_is_there_once }
+import ./seam { agrees_across, gap_across }
 import ./sighting { Reading }
 
 // A practiced eye repeats an estimate to about a tenth, so a larger gap than this is a mistake.
@@ -11,7 +12,9 @@ pub const tolerance: Magnitude = 0.3
 // An entry that's fit to use, with what was worked out from it.
 pub data Look { entry: Entry, instant: Instant, reading: Reading }
 
-pub data Series { star: Star, looks: List<Look> } where not looks.is_empty()
+// `gap_across` is the worst conflict between one of its looks and a close one in another series.
+pub data Series { star: Star, looks: List<Look>, gap_across: Magnitude = 0 }
+  where not looks.is_empty()
 
 // What a series comes to. `count` is how many looks it rests on.
 pub data Outcome { instant: Instant, reading: Reading, count: Int }
@@ -54,6 +57,11 @@ pub fn series_of(night: Night) -> List<Series> {
     every i in 0..j { are_apart(result[i], result[j]) }
   }
 
+  // It's sure just when its looks agree with each other, and with the close ones across its ends.
+  claim every series in result {
+    series.is_sure() == (series.agrees() and agrees_across(series, result))
+  }
+
   var found = List<Series>()
   entries = night.in_order()
   for done, entry in entries {
@@ -64,13 +72,16 @@ pub fn series_of(night: Night) -> List<Series> {
 
     // The entries come in order, so a series that won't take a look of its star has closed.
     invariant every series in found {
-      every look in series.looks {
-        series.looks[0].instant <= look.instant
-          and every later in entries[done..] { look.instant <= night.instant_of(later) }
+      is_in_order(series) and every look in series.looks {
+        every later in entries[done..] { look.instant <= night.instant_of(later) }
       }
     }
 
     invariant every series in found { is_drawn_from(series, night) }
+    invariant every series in found { are_repeats(series) }
+    invariant every j in 0..found.size {
+      every i in 0..j { are_apart(found[i], found[j]) }
+    }
 
     look = look_at(night, entry) else continue
     if found.find_last_where(series => series.would_take(look)) is some(at) {
@@ -81,7 +92,7 @@ pub fn series_of(night: Night) -> List<Series> {
   }
 
   proof each_entry_is_there_once(night)
-  found
+  found.map(series => Series { ..series, gap_across: gap_across(series, found) })
 }
 
 // Each look is one of the log's entries, with that entry's own time and reading.
@@ -96,6 +107,10 @@ pub spec fn are_repeats(series: Series) -> Bool {
     look.entry.seen.star == series.star
       and (look.instant - series.anchor().instant).abs() <= series.star.repeat_minutes
   }
+}
+
+pub spec fn is_in_order(series: Series) -> Bool {
+  every look in series.looks { series.start() <= look.instant <= series.end() }
 }
 
 pub spec fn times_used(entry: Entry, all_series: [Series]) -> Int {
@@ -115,10 +130,15 @@ fn Series.would_take(self, look: Look) -> Bool {
 // that no limit decides which estimates are compared and averaged.
 pub fn Series.anchor(self) -> Look { @looks.first_where(look => look.was_seen()) else @looks[0] }
 
+pub fn Series.start(self) -> Instant { @looks[0].instant }
+
+pub fn Series.end(self) -> Instant { @looks[@looks.size - 1].instant }
+
 pub fn Series.entries(self) -> List<Entry> { @looks.map(look => look.entry) }
 
 pub fn Series.readings(self) -> List<Reading> { @looks.map(look => look.reading) }
 
+// Whether its own looks agree with each other. They may still conflict with another series'.
 pub fn Series.agrees(self) -> Bool {
   // No estimate is more than three tenths brighter than another estimate, or than a limit.
   claim result == every one in @looks {
@@ -129,6 +149,11 @@ pub fn Series.agrees(self) -> Bool {
 
   mismatch(@readings()) <= tolerance
 }
+
+// The worst conflict that any of its looks has, inside the series or across its ends.
+pub fn Series.gap(self) -> Magnitude { max(mismatch(@readings()), @gap_across) }
+
+pub fn Series.is_sure(self) -> Bool { @gap() <= tolerance }
 
 pub fn Series.has_daytime_look(self) -> Bool {
   @looks.any(look => clock.is_daytime(look.entry.seen.time))
@@ -192,6 +217,11 @@ pub table conflict(one: Reading, other: Reading) -> Magnitude {
   :estimate(seen) | :estimate(also_seen) => max(seen, also_seen) - seen
   :estimate(seen) | :limit(limit)        => max(seen, limit) - seen
   :limit(_)       | _                    => 0
+}
+
+// The conflict between two looks, whichever is the brighter.
+pub fn gap_between(one: Look, other: Look) -> Magnitude {
+  max(conflict(one.reading, other.reading), conflict(other.reading, one.reading))
 }
 
 pub fn Look.was_seen(self) -> Bool { @reading is :estimate(_) }

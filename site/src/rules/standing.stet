@@ -22,5 +22,5 @@ pub fn standing_of(entry: Entry, night: Night, all_series: [Series]) -> Standing
 
   series = all_series.first_where(it => it.looks.any(look => look.entry.id == entry.id))
     else panic("every usable entry is in a series")
-  if series.looks.size == 1 { :single } else if series.agrees() { :agrees } else { :disagrees }
+  if not series.is_sure() { :disagrees } else if series.looks.size == 1 { :single } else { :agrees }
 }
