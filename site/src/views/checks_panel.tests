@@ -1,5 +1,5 @@
 import test_tabs { css, open_tab, wait }
-import ./helpers { findings, log_limit, log_lines, open_new_night, set_evening }
+import ./helpers { findings, log_limit, log_lines, open_new_night, rows, set_evening }
 
 with test_tabs
 
@@ -131,4 +131,55 @@ test "a mend doesn't drop an entry in favor of a twin that's set aside" {
   tab.click("Mirror it: B(2)V(3)D = 11.36")
   expect tab.texts(css("#log .standing")) == ["Set aside", "Reversed"]
   expect tab.has_text(css(".toasts"), "already in the log, but it's set aside")
+}
+
+test "a daytime look questions the date once the observer says that it was dark" {
+  tab = open_new_night()
+  set_evening(tab, "2026-02-28")
+  log_lines(tab, ["R Luc 15:30 E5V5F"])
+  expect findings(tab) == ["R Luc at 15:30 is in daytime"]
+  expect not tab.has_text(css(".paper"), "date is in doubt")
+  tab.click("It was dark")
+  expect findings(tab) == ["Is the date right?"]
+  expect tab.is_visible("This night was 365 days before you typed it up.")
+  expect tab.has_text(css(".paper"), "date is in doubt")
+  tab.click("Move to 28 February – 1 March 2027")
+  expect findings(tab).is_empty() and rows(tab) == ["15:30 11.5 1 EF daytime"]
+}
+
+test "a daytime look can be a surprise once the observer says that it was dark" {
+  tab = open_new_night()
+  log_lines(tab, ["R Luc 15:30 A5V5B"])
+  expect findings(tab) == ["R Luc at 15:30 is in daytime"]
+  tab.click("It was dark")
+  expect findings(tab) == ["Was that really R Lucernae?"]
+  expect tab.has_text(css(".finding"), "At 15:30 you have 7.7, and the forecast is 11.7.")
+  expect rows(tab) == ["15:30 7.7 1 AB forecast 11.7; daytime"]
+}
+
+test "a daytime look's check speaks of the date just when the look is in the future" {
+  (date, time, is_in_future) = each(
+    ("2028-02-28", "15:30", true),
+    ("2027-02-28", "15:30", false),
+    ("2027-02-28", "09:11", true),
+    ("2027-02-28", "09:10", false),
+  )
+  tab = open_new_night()
+  set_evening(tab, date)
+  log_lines(tab, ["R Luc {time} E5V5F"])
+  expect findings(tab) == ["R Luc at {time} is in daytime"]
+  expect tab.has_text(css(".finding"), "would have been typed before it happened") == is_in_future
+  expect tab.has_text(css(".finding"), "the date may be wrong") == is_in_future
+  expect tab.has_text(css(".paper"), "Left out: 1 of 1") == is_in_future
+  expect tab.is_visible("It was dark") != is_in_future
+}
+
+test "a look that was dark questions a date that puts it in the future" {
+  tab = open_new_night()
+  log_lines(tab, ["R Luc 15:30 E5V5F"])
+  tab.click("It was dark")
+  set_evening(tab, "2027-03-01")
+  expect findings(tab) == ["Is the date right?", "R Luc at 15:30 is in daytime"]
+  tab.click("Move to 28 February – 1 March 2027")
+  expect findings(tab).is_empty()
 }
