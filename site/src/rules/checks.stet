@@ -53,15 +53,30 @@ spec fn insists_on(findings: [Finding], entry: Entry, night: Night) -> Bool {
 
 pub fn open_date_doubt(night: Night, zone: Zone) -> DateDoubt? {
   claim every entry in night.entries {
-    if night.is_in_future(entry)
-        and not entry.is_set_aside
-        and not clock.is_daytime(entry.seen.time) {
+    if night.is_in_future(entry) and is_evidence(entry, night) {
       result is some(doubt) and doubt.reason is :future(early) and early.has(entry)
     }
   }
 
+  // A night that was typed up a month late or more is questioned, until the observer stands by it.
+  spec evidence = night.entries.filter(entry => is_evidence(entry, night))
+  claim if not evidence.is_empty()
+      and evidence.all(entry => entry.typed_at - night.instant_of(entry) >= 31 * 24 * 60) {
+    result is not none
+      or night.accepted.has(
+        Finding.date(DateDoubt { reason: :forecast, suggestion: none }).key(night)
+      )
+  }
+
   doubt = try dates.doubt_about(night, zone)
   if Finding.date(doubt).is_open(night) { doubt } else { none }
+}
+
+// An entry bears on the date if it's at night, or if the observer has said that it was dark.
+pub spec fn is_evidence(entry: Entry, night: Night) -> Bool {
+  not entry.is_set_aside
+    and (not clock.is_daytime(entry.seen.time)
+      or night.accepted.has(Finding.daytime(entry).key(night)))
 }
 
 fn slips(night: Night) -> List<Finding> {

@@ -177,3 +177,43 @@ test "lines that disagree across an end say nothing about the date" {
   expect open_findings(night_of(lines + ["U Lut 23:31 D1V1E"], on: "2026-12-10"), one_clock)
     is [:disagreement(_)]
 }
+
+type Minute = Int where 0 <= it < 4 * 60
+
+// What's said of the date and the forecasts, with each entry given by its id.
+fn date_checks(night: Night) -> List<(Text, List<Int>)> {
+  open_findings(night, one_clock).filter_map(finding => {
+    about = match finding {
+      :date(doubt) => {
+        reason = match doubt.reason {
+          :future(_) => "future"
+          :long_ago(days) => "{days} days ago"
+          :forecast => "forecast"
+        }
+
+        "{reason}, try {doubt.suggestion else night.evening}"
+      }
+      :surprise(star, _) => Text(star.name)
+      else => return none
+    }
+
+    (about, finding.entries().map(entry => entry.id))
+  })
+}
+
+test "looks that were dark are checked as the same instants would be on a clock that shows night" (
+  drawn: List<(Star, Minute, sighting.Sighting)>,
+) {
+  date = each("2026-12-11", "2026-12-10", "2026-12-12", "2025-12-11")
+  (from, shift) = each((12 * 60, 4 * 60), (7 * 60, -4 * 60))
+  var by_day = night_of([], on: date), by_night = night_of([], on: date)
+  by_night.offset = shift
+  for (star, minute, sighting) in drawn {
+    by_day.add(night.Observation { star, time: from + minute, sighting }, next_noon())
+    by_night.add(night.Observation { star, time: from + minute + shift, sighting }, next_noon())
+  }
+
+  expect date_checks(by_day).is_empty()
+  by_day.accepted = by_day.entries.map(entry => Finding.daytime(entry).key(by_day))
+  expect date_checks(by_day) == date_checks(by_night)
+}
