@@ -79,6 +79,12 @@ pub spec fn is_evidence(entry: Entry, night: Night) -> Bool {
       or night.accepted.has(Finding.daytime(entry).key(night)))
 }
 
+// A time in daylight may be twelve hours out, until the observer says that it was dark. Their word
+// holds on any date, even one that would put the look in the future.
+pub fn is_hour_in_doubt(entry: Entry, night: Night) -> Bool {
+  clock.is_daytime(entry.seen.time) and not night.accepted.has(Finding.daytime(entry).key(night))
+}
+
 fn slips(night: Night) -> List<Finding> {
   claim every entry in night.entries { has_slips_of(result, entry) }
 

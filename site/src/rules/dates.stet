@@ -1,5 +1,6 @@
 // Catches a night that's been given the wrong date, and guesses the right one.
 import time
+import ./checks { is_evidence, is_hour_in_doubt }
 import ./clock { Evening }
 import ./forecast
 import ./night { Entry, Night, Zone }
@@ -21,6 +22,8 @@ pub fn doubt_about(night: Night, zone: Zone) -> DateDoubt? {
   claim if result?.suggestion is some(other) {
     other != night.evening and calendar_problem(night.moved_to(other, zone)) is none
   }
+
+  claim if calendar_problem(night) is some(reason) { result?.reason == reason }
 
   // The forecasts only question a date if they can offer one that they fit.
   claim if result is some(doubt) and doubt.reason is :forecast {
@@ -56,22 +59,32 @@ pub fn doubt_about(night: Night, zone: Zone) -> DateDoubt? {
 
 // The series that miss their forecasts, leaving out those that are already suspect.
 pub fn surprises(night: Night) -> List<Series> {
-  sound = series_of(night).filter(series => series.is_sure() and not series.has_daytime_look())
+  sound = series_of(night).filter(
+    series => series.is_sure() and not series.looks.any(look => is_hour_in_doubt(look.entry, night))
+  )
   sound.filter(series => forecast.missed_by(series.star, series.outcome()) is not none)
 }
 
-// A time in daylight is a mistake of its own, so it says nothing about the date.
+// An hour that's in doubt may be a mistake of its own, so it says nothing about the date.
 fn calendar_problem(night: Night) -> Reason? {
-  spec counted =
-    night.entries.filter(entry => not entry.is_set_aside and not clock.is_daytime(entry.seen.time))
+  spec counted = night.entries.filter(entry => is_evidence(entry, night))
   claim (result is some(:future(_))) == any entry in counted { night.is_in_future(entry) }
+  claim if result is some(:future(named)) {
+    every entry in counted {
+      if night.is_in_future(entry) { named.has(entry) }
+    }
+  }
+
   claim (result is none)
     == (counted.is_empty()
       or ((every entry in counted { not night.is_in_future(entry) })
         and any entry in counted { entry.typed_at - night.instant_of(entry) < 31 * 24 * 60 }))
 
-  entries = night.in_order()
-    .filter(entry => not entry.is_set_aside and not clock.is_daytime(entry.seen.time))
+  entries =
+    night.in_order().filter(entry => not entry.is_set_aside and not is_hour_in_doubt(entry, night))
+  prove every entry in counted { entries.has(entry) }
+  prove every entry in entries { counted.has(entry) }
+
   early = entries.filter(entry => night.is_in_future(entry))
   if not early.is_empty() { return Reason.future(early) }
 

@@ -102,7 +102,12 @@ view Daytime(entry: Entry) {
     title="{entry.seen.name()} is in daytime"
     stand_by="It was dark"
   >
-    <p>"Times are on a 24-hour clock, unless you add am or pm."</p>
+    <p>
+      "Times are on a 24-hour clock, unless you add am or pm."
+      if logbook.current.is_in_future(entry) {
+        " This look would have been typed before it happened, and can't be reported. If its time is right, the date may be wrong."
+      }
+    </p>
     view fixes() {
       <button class="small" on.click={logbook.correct(entry.id, @other)}>
         "Make it {clock.time_text(@other.time)}"
