@@ -252,6 +252,35 @@ test "an entry that was added to the example isn't cleared without asking" {
   expect tab.is_visible("Start a new night?")
 }
 
+const example_label = "EXAMPLE: invented looks. Do not send."
+
+// Gives the report's first line and its file's name, having checked that what's shown, copied and
+// downloaded are the same.
+fn sent(tab: BrowserTab) -> (Text, Text) {
+  tab.click("Copy")
+  tab.click("Download")
+  file = copy tab.downloads().last() else panic("there should be a download")
+  text = file.text()
+  expect tab.copied() == text and tab.texts(css(".paper"))[0].words().list() == text.words().list()
+  (text.lines()[0], file.name)
+}
+
+test "the example's report is labeled, even with the observer's own entries in it" {
+  tab = open_tab("/")
+  expect tab.has_text(css(".introduction"), "only practice")
+  log_lines(tab, ["SS Ard 03:10 B5V5C"])
+  set_evening(tab, "2026-12-11")
+  tab.reload()
+  expect sent(tab) == (example_label, "example-report.txt")
+  tab.click("New night")
+  tab.click("Clear the log")
+  log_lines(tab, ["SS Ard 03:10 B5V5C"])
+  expect sent(tab) == ("LAMPLIGHTERS' VARIABLE STAR ASSOCIATION", "night-report-2027-02-28.txt")
+  tab.click("Undo")
+  tab.click("Undo")
+  expect sent(tab) == (example_label, "example-report.txt")
+}
+
 test "someone who comes back to a log the next day is reminded to start a new night" {
   tab = open_new_night()
   log_limit(tab, "SS Ard", "02:30", "F 13.4")
