@@ -281,6 +281,63 @@ test "the example's report is labeled, even with the observer's own entries in i
   expect sent(tab) == (example_label, "example-report.txt")
 }
 
+type Edit = add | remove | move | new_night | open_example | undo | redo | reload
+type Edits = List<Edit> where it.size <= 8
+
+test "whatever is done, a report is labeled just when its night began as the example" (
+  edits: Edits,
+) {
+  set_time_limit(120s)
+  tab = open_tab("/")
+
+  // Whether the night is the example, after each change that can be undone or redone.
+  var history: List<Bool> = [true], at = 0
+  for i, step in edits {
+    var is_example = history[at]
+    match step {
+      :add => log_lines(tab, ["SS Ard 03:1{i} B5V5C"])
+      :remove => {
+        if tab.count(css("#log .time")) == 0 { continue }
+        tab.click(css("#log tbody tr:first-child [data-tip=Remove]"))
+      }
+      :move => set_evening(tab, "2026-11-1{i}")
+      :new_night => {
+        tab.click("New night")
+        if tab.is_visible("Clear the log") { tab.click("Clear the log") }
+        is_example = false
+      }
+      :open_example => {
+        if not tab.is_visible("open the example night") { continue }
+        tab.click("open the example night")
+        is_example = true
+      }
+      :undo => {
+        if at == 0 { continue }
+        tab.click("Undo")
+        at -= 1
+      }
+      :redo => {
+        if at == history.size - 1 { continue }
+        tab.click("Redo")
+        at += 1
+      }
+      :reload => {
+        tab.reload()
+        (history, at) = ([is_example], 0)
+      }
+    }
+
+    if step is not (:undo | :redo | :reload) {
+      history = history[..at + 1] + [is_example]
+      at += 1
+    }
+
+    shown = tab.texts(css(".paper"))[0]
+    expect shown.starts_with(example_label) == history[at]
+    expect shown.contains("EXAMPLE") == history[at]
+  }
+}
+
 test "someone who comes back to a log the next day is reminded to start a new night" {
   tab = open_new_night()
   log_limit(tab, "SS Ard", "02:30", "F 13.4")
