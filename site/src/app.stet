@@ -107,7 +107,7 @@ view Introduction() {
       "Judge a changing star between two steady neighbors, and this works out its brightness. "
       "The example below hides three mistakes. Mend them under Checks, or "
       <button class="link" on.click={ask_for_new_night()}>"start your own night"</button>
-      "."
+      ". Entries made in the example are only practice."
     </p>
   } else {
     <OldLogNotice/>

@@ -180,7 +180,7 @@ test "what's downloaded and copied is the report that shows" {
   tab.click("Download")
   [file] = tab.downloads() else panic("there should be one download")
   text = file.text()
-  expect file.name == "night-report-2026-12-10.txt" and tab.copied() == text
+  expect file.name == "example-report.txt" and tab.copied() == text
   expect text.contains("Observer  Ada Okafor")
   expect text.contains("SS Ard  2461385.5278  2026-12-11 00:40  <13.4")
   expect tab.texts(css(".paper"))[0].words().list() == text.words().list()
@@ -220,7 +220,7 @@ test "mending the example's three mistakes gives a clean report" {
   tab.click("Set aside 1 look with C")
   expect findings(tab).is_empty() and not tab.has_text(css("#report"), "still open")
   tab.click("Copy")
-  expect (tab.copied() else "").lines()[4..16] == [
+  expect (tab.copied() else "").lines()[5..17] == [
     "Star    Julian date   UT                Mag    N  Neighbors  Remarks",
     "W Fus   2461386.3458  2026-12-11 20:18  7.0    2  ACD",
     "U Lut   2461386.3611  2026-12-11 20:40  8.6    1  AB",

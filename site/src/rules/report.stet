@@ -124,11 +124,20 @@ pub proof fn estimates_at_odds_never_go_out_as_sure(
   prove line.outcome().reading is :estimate(_)
 }
 
-pub fn write(night: Night, zone: Zone, observer: Str) -> Text {
+pub fn write(night: Night, zone: Zone, observer: Str, is_example: Bool) -> Text {
+  claim if is_example {
+    result.starts_with("EXAMPLE: invented looks. Do not send.\n")
+  }
+
+  label = if is_example { "EXAMPLE: invented looks. Do not send.\n" } else { "" }
   rows = lines_of(night).map(cells)
   body = if rows.is_empty() { ["There's nothing to report yet."] } else { align([headings] + rows) }
   parts = [heading(night, observer), body, notes(night, zone), legend()]
-  parts.filter(part => not part.is_empty()).map(part => part.join("\n")).join("\n\n") + "\n"
+  label + parts.filter(part => not part.is_empty()).map(part => part.join("\n")).join("\n\n") + "\n"
+}
+
+pub fn file_name(night: Night, is_example: Bool) -> Text {
+  if is_example { "example-report.txt" } else { "night-report-{night.evening}.txt" }
 }
 
 fn heading(night: Night, observer: Str) -> List<Text> {

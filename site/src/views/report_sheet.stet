@@ -6,7 +6,7 @@ import ../logbook
 import ../rules/report
 
 pub view ReportSheet() {
-  live text = report.write(logbook.current, logbook.zone, logbook.observer)
+  live text = report.write(logbook.current, logbook.zone, logbook.observer, logbook.is_example)
   live is_empty = report.lines_of(logbook.current).is_empty()
 
   action copy_report() {
@@ -20,7 +20,7 @@ pub view ReportSheet() {
   }
 
   fn download() {
-    Files.download(File([@text], "night-report-{logbook.current.evening}.txt"))
+    Files.download(File([@text], report.file_name(logbook.current, logbook.is_example)))
   }
 
   <section class="panel" id="report" aria-labelledby="report-title">
