@@ -25,3 +25,12 @@ test "a line of spaces is skipped, and still counts when the lines are numbered"
   page = parse_page("R Luc 23:40 B3V2D\r\n \t\r\nVega 23:45 <E\r\n", night_of([]))
   expect page.observations.size == 1 and page.misread == [(3, Misread.star)]
 }
+
+test "two numbers aren't read as one count of steps" {
+  expect parse_line("R Luc 23:40 B(1)(2)V(3)D") fails Misread.sighting
+  expect parse_line("R Luc 23:40 B1 2V3D") fails Misread.sighting
+
+  twelve = parse_line("R Luc 23:40 B 12 V 3 D")
+  expect twelve.sighting.notation() == "B(12)V(3)D"
+  expect twelve.sighting.reading(twelve.star) == :estimate(9.46)
+}
