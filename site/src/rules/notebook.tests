@@ -34,3 +34,29 @@ test "two numbers aren't read as one count of steps" {
   expect twelve.sighting.notation() == "B(12)V(3)D"
   expect twelve.sighting.reading(twelve.star) == :estimate(9.46)
 }
+
+table Filler | text: Str {
+  space      | " "
+  tab        | "\t"
+  open       | "("
+  close      | ")"
+}
+
+type Fillers = List<Filler> where 1 <= it.size <= 3
+
+test "spaces and brackets spoil a comparison or a limit just when they part two digits" (
+  seen: Observation,
+  fillers: Fillers,
+) {
+  filling = fillers.map(filler => filler.text).join("")
+  bare = seen.sighting.notation().replace("(", "").replace(")", "")
+  for at in 0..=bare.size {
+    ending = "{bare.first_bytes(at)}{filling}{bare.bytes[at..].utf8_lossy()}"
+    line = "{seen.star.short} {clock.time_text(seen.time)} {ending}"
+    if 0 < at < bare.size and bare[at - 1].is_digit() and bare[at].is_digit() {
+      expect parse_line(line) fails Misread.sighting
+    } else {
+      expect parse_line(line) == seen
+    }
+  }
+}
