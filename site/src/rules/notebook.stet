@@ -30,7 +30,7 @@ pub fn parse_page(text: Str, night: Night) -> Page {
   page
 }
 
-// Case and spaces don't matter, and the brackets can be left out.
+// Case and extra spaces don't matter, and the brackets can be left out.
 pub fn parse_line(line: Str) -> Observation {
   text = line.trim().upper_ascii().replace("\t", " ")
   (star, after_star) = cut_star(text) else fail Misread.star
@@ -57,8 +57,10 @@ fn cut_time(text: Str) -> (clock.ClockTime, Text)? {
   (try clock.parse_time(time), rest else "")
 }
 
+// A bracket is as good as a space, and either may stand around each part but not inside one.
 fn parse_sighting(typed: Str) -> Sighting? {
-  text = typed.replace(" ", "").replace("(", "").replace(")", "")
+  spaced = typed.replace("(", " ").replace(")", " ")
+  text = spaced.trim()
   if text.strip_prefix("<") is some(limit) {
     return Sighting.fainter_than(try parse_letter(limit.bytes))
   }
@@ -73,6 +75,8 @@ fn parse_sighting(typed: Str) -> Sighting? {
   Sighting.between(Comparison { brighter, steps, fainter })
 }
 
-fn parse_letter(text: [u8]) -> Letter? { Letter.all.first_where(it => it.label.bytes == text) }
+fn parse_letter(text: [u8]) -> Letter? {
+  Letter.all.first_where(it => it.label.bytes == text.trim())
+}
 
-fn parse_count(text: [u8]) -> Int? { (try text.utf8()).parse_digits(10) }
+fn parse_count(text: [u8]) -> Int? { (try text.utf8()).trim().parse_digits(10) }
