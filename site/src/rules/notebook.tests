@@ -60,3 +60,9 @@ test "spaces and brackets spoil a comparison or a limit just when they part two 
     }
   }
 }
+
+test "a.m. and p.m. are read in a line" {
+  expect write_line(parse_line("R Luc 11:40 p.m. B3V2D")) == "R Luc 23:40 B(3)V(2)D"
+  expect write_line(parse_line("R Luc 11:40P.M. B3V2D")) == "R Luc 23:40 B(3)V(2)D"
+  expect write_line(parse_line("SS Ard 12:30 a.m. <E")) == "SS Ard 00:30 <E"
+}

@@ -163,3 +163,10 @@ test "a correction isn't saved over another tab's correction" {
   expect first.has_text(css(".toasts"), "Nothing was saved")
   expect first.texts(css("#log .time"))[..2] == ["21:10", "21:20"]
 }
+
+test "the form reads p.m." {
+  tab = open_new_night()
+  fill_in(tab, "11:40 p.m.", "B 8.1", "D 9.8")
+  tab.click("Add to the log")
+  expect tab.texts(css("#log .time")) == ["23:40"]
+}
