@@ -66,3 +66,16 @@ test "a.m. and p.m. are read in a line" {
   expect write_line(parse_line("R Luc 11:40P.M. B3V2D")) == "R Luc 23:40 B(3)V(2)D"
   expect write_line(parse_line("SS Ard 12:30 a.m. <E")) == "SS Ard 00:30 <E"
 }
+
+test "a twelve-hour time is read however it's spelled, in a line or by itself" (seen: Observation) {
+  (hour, minute) = ((seen.time / 60 + 11) % 12 + 1, (seen.time % 60).zero_pad(2))
+  half = if seen.time < 12 * 60 { "a" } else { "p" }
+  for digits in ["{hour}:{minute}", "{hour}.{minute}", "{hour}{minute}"] {
+    for ending in ["{half}m", " {half}m", "{half}.m.", " {half}.m."] {
+      for time in [digits + ending, digits + ending.upper_ascii()] {
+        expect clock.parse_time(time) == seen.time
+        expect parse_line("{seen.star.short} {time} {seen.sighting.notation()}") == seen
+      }
+    }
+  }
+}
