@@ -88,16 +88,21 @@ pub fn is_daytime(clock: ClockTime) -> Bool { 7 * 60 <= clock < 16 * 60 }
 
 pub fn twelve_hours_from(clock: ClockTime) -> ClockTime { (clock + noon) % minutes_a_day }
 
-// Reads "23:40", "23.40", "2340", "0:15" or "11:40 pm".
+// Reads "23:40", "23.40", "2340", "0:15", "11:40 pm" or "11:40 p.m.".
 pub fn parse_time(typed: Str) -> ClockTime? {
-  text = typed.lower_ascii().replace(" ", "").replace(".", ":")
-  if text.strip_suffix("am") is some(digits) { return on_twelve_hour_clock(digits) }
-  if text.strip_suffix("pm") is some(digits) {
+  text = respell_am_pm(typed.replace(" ", "")).replace(".", ":")
+  if text.strip_suffix("AM") is some(digits) { return on_twelve_hour_clock(digits) }
+  if text.strip_suffix("PM") is some(digits) {
     return twelve_hours_from(try on_twelve_hour_clock(digits))
   }
 
   (hour, minute) = try hour_and_minute(text)
   if hour < 24 { hour * 60 + minute } else { none }
+}
+
+// Puts text in capitals, with "AM" and "PM" for "a.m." and "p.m.".
+pub fn respell_am_pm(text: Str) -> Text {
+  text.upper_ascii().replace("A.M.", "AM").replace("P.M.", "PM")
 }
 
 fn on_twelve_hour_clock(digits: Str) -> ClockTime? {

@@ -53,7 +53,7 @@ fn cut_star(text: Str) -> (Star, Text)? {
 }
 
 fn cut_time(text: Str) -> (clock.ClockTime, Text)? {
-  (time, rest) = text.replace(" AM", "AM").replace(" PM", "PM").cut(' ')
+  (time, rest) = clock.respell_am_pm(text).replace(" AM", "AM").replace(" PM", "PM").cut(' ')
   (try clock.parse_time(time), rest else "")
 }
 
