@@ -79,6 +79,15 @@ test "a chosen clock is kept even after a date on which the device shares it" {
   expect tab.value("Your clock") == "0"
 }
 
+test "an old clock that no zone has today is shown" {
+  tab = open_in("Europe/Paris")
+  tab.click("New night")
+  set_evening(tab, "1900-06-01")
+  expect tab.has_text(css(".paper"), "clock on UTC+0:09")
+  expect tab.value("Your clock") == "9"
+  expect tab.count(css(".night option[value='9']", text: "UTC+0:09")) == 1
+}
+
 type Step = to_winter | to_summer | choose_utc | choose_one_ahead | reload
 type Steps = List<Step> where it.size <= 8
 
