@@ -88,6 +88,21 @@ test "an old clock that no zone has today is shown" {
   expect tab.count(css(".night option[value='9']", text: "UTC+0:09")) == 1
 }
 
+test "whichever offset a night has, its field shows it, and lists it once" (
+  first: clock.Offset,
+  second: clock.Offset,
+) {
+  tab = open_new_night()
+  saved = tab.stored(:local, "night") else panic("the night should be saved")
+  for offset in [first, second] {
+    tab.store(:local, "night", saved.replace(`"offset":0`, "\"offset\":{offset}"))
+    expect tab.value("Your clock") == "{offset}"
+
+    listed = tab.texts(css(".night option"))
+    expect listed.count(label => label == clock.offset_text(offset)) == 1
+  }
+}
+
 type Step = to_winter | to_summer | choose_utc | choose_one_ahead | reload
 type Steps = List<Step> where it.size <= 8
 
