@@ -5,10 +5,15 @@ import ../logbook
 import ../rules/clock { Evening }
 
 // Every half hour, and the few zones that are on a quarter.
-const offsets: List<Int> = (List.filled_by(53, i => (i - 24) * 30) + [345, 525, 765, 825]).sorted()
+const usual_offsets: List<Int> =
+  (List.filled_by(53, i => (i - 24) * 30) + [345, 525, 765, 825]).sorted()
 
 pub view NightHeader() {
   live night = logbook.current
+
+  // Long ago, a device's zone may have had an offset that none has now.
+  live offsets =
+    (usual_offsets.filter(offset => offset != @night.offset) + [Int(@night.offset)]).sorted()
 
   <header class="night">
     <hgroup>
@@ -20,7 +25,7 @@ pub view NightHeader() {
       <label>
         "Your clock"
         <select value={@night.offset} on.change={logbook.set_offset(value)}>
-          for offset in offsets {
+          for offset in @offsets {
             <option value={offset}>{clock.offset_text(offset)}</option>
           }
         </select>
