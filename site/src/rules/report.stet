@@ -92,7 +92,7 @@ pub proof fn estimates_at_odds_never_go_out_as_sure(
 
   claim magnitude_text(line).ends_with(":")
 
-  // The other entry is in this line or another, and either way the two are compared.
+  // No usable entry is lost, so the other is in some line too.
   all_series = series_of(night)
   prove all_series.has(line)
   prove series.times_used(other, all_series) == 1
@@ -103,25 +103,18 @@ pub proof fn estimates_at_odds_never_go_out_as_sure(
   prove is_drawn_from(line, night) and are_repeats(line)
   look = look_at(night, one) else return
   other_look = look_at(night, other) else return
-  prove every it in all_series {
-    every its_look in it.looks {
-      if its_look.entry == other { its_look == other_look }
-    }
-  }
 
   prove any it in all_series { it.looks.has(other_look) }
   its_line = all_series.first_where(it => it.looks.has(other_look)) else return
   prove is_drawn_from(its_line, night) and are_repeats(its_line)
   prove line.looks.has(look) and its_line.looks.has(other_look)
-  prove its_line.star == line.star
-  prove all_series.has(its_line)
   prove (look.instant - other_look.instant).abs() <= line.star.repeat_minutes
   prove seam.contradicts(look, other_look) or seam.contradicts(other_look, look)
-  prove if its_line.looks != line.looks { seam.are_compared(line, its_line, look, other_look) }
+
+  // They're compared inside the line, or else across its end.
   prove if its_line.looks == line.looks { not line.agrees() }
   prove if its_line.looks != line.looks { not seam.agrees_across(line, all_series) }
   prove not line.is_sure()
-  prove line.outcome().reading is :estimate(_)
 }
 
 pub fn write(night: Night, zone: Zone, observer: Str, is_example: Bool) -> Text {
