@@ -142,9 +142,9 @@ test "of pairs that are as bad, the first look that's earliest wins, and then th
   expect disagreeing_ids(night_of(lines + ["SS Ard 22:40 E1V1F", "SS Ard 22:35 E1V1F"])) == [[3, 5]]
 
   // Both first looks are at 22:29, so it's the second looks that decide.
-  crossed = ["SS Ard 22:00 <A", "SS Ard 21:59 B1V1C", "SS Ard 22:29 B0V1C", "SS Ard 22:29 B1V0C"]
+  crossed = ["SS Ard 21:59 B1V1C", "SS Ard 22:29 B0V1C", "SS Ard 22:29 B1V0C"]
   expect disagreeing_ids(night_of(crossed + ["SS Ard 22:40 B1V0C", "SS Ard 22:35 B0V1C"]))
-    .has([4, 6])
+    == [[1, 2, 3], [3, 5], [5, 4]]
 }
 
 test "a disagreement inside either series keeps its own check" {
