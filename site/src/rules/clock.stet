@@ -88,9 +88,9 @@ pub fn is_daytime(clock: ClockTime) -> Bool { 7 * 60 <= clock < 16 * 60 }
 
 pub fn twelve_hours_from(clock: ClockTime) -> ClockTime { (clock + noon) % minutes_a_day }
 
-// Reads "23:40", "23.40", "2340", "0:15", "11:40 pm" or "11:40 p.m.".
+// Reads "23:40", "23.40", "23 40", "2340", "0:15", "11:40 pm" or "11:40 p.m.".
 pub fn parse_time(typed: Str) -> ClockTime? {
-  text = respell_am_pm(typed.replace(" ", "")).replace(".", ":")
+  text = respell_am_pm(without_spaces(typed)).replace(".", ":")
   if text.strip_suffix("AM") is some(digits) { return on_twelve_hour_clock(digits) }
   if text.strip_suffix("PM") is some(digits) {
     return twelve_hours_from(try on_twelve_hour_clock(digits))
@@ -98,6 +98,19 @@ pub fn parse_time(typed: Str) -> ClockTime? {
 
   (hour, minute) = try hour_and_minute(text)
   if hour < 24 { hour * 60 + minute } else { none }
+}
+
+// Spaces between digits become a colon, so they're refused wherever a colon would be.
+fn without_spaces(typed: Str) -> Text {
+  var text = "", follows_digit = false
+  for word in typed.split(' ') {
+    if word.is_empty() { continue }
+    if follows_digit and word[0].is_digit() { text.push(':') }
+    text.add(word)
+    follows_digit = word[word.size - 1].is_digit()
+  }
+
+  text
 }
 
 // Puts text in capitals, with "AM" and "PM" for "a.m." and "p.m.".

@@ -43,6 +43,22 @@ test "anything else isn't a time" {
   expect parse_time(typed) is none
 }
 
+test "a space parts a time's digits only where the colon would" (clock: ClockTime) {
+  (hour, minute) = (clock / 60, (clock % 60).zero_pad(2))
+  for typed in ["{hour}{minute}", "{hour.zero_pad(2)}{minute}", "{hour}:{minute}"] {
+    for place in 0..=typed.size {
+      parts_digits = 0 < place < typed.size and typed[place - 1] != ':' and typed[place] != ':'
+      is_read = not parts_digits or place == typed.size - 2
+      for gap in [" ", "   "] {
+        spaced = "{typed[..place]}{gap}{typed[place..]}"
+        expect parse_time(spaced) == if is_read { clock } else { none }
+      }
+    }
+  }
+}
+
+expect parse_time("2 3 40") is none and parse_time("1 1 40 pm") is none
+
 test "every time on a twelve-hour clock is read, and there's no hour 0 on one" {
   for hour in 0..24 {
     shown = if hour % 12 == 0 { 12 } else { hour % 12 }

@@ -170,3 +170,19 @@ test "the form reads p.m." {
   tab.click("Add to the log")
   expect tab.texts(css("#log .time")) == ["23:40"]
 }
+
+test "the form takes a space between digits only for the colon" {
+  tab = open_new_night()
+  for time in ["23 5", "2 340"] {
+    fill_in(tab, time, "B 8.1", "D 9.8")
+    tab.click("Add to the log")
+    expect tab.has_text(css("form .problem"), "Give the time on your clock")
+  }
+
+  for time in ["23 40", "2 35 am"] {
+    fill_in(tab, time, "B 8.1", "D 9.8")
+    tab.click("Add to the log")
+  }
+
+  expect tab.texts(css("#log .time")) == ["23:40", "02:35"]
+}
