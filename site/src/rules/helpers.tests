@@ -1,7 +1,9 @@
 import time
 import ./clock { Evening }
+import ./example { example_night }
 import ./night { Night, Zone }
 import ./notebook
+import ./season { Season, example_desk }
 import ./series { Series, series_of }
 
 pub fn evening(text: Str) -> Evening { time.Date.parse(text) else panic("that isn't a date") }
@@ -29,4 +31,15 @@ pub fn night_of(
 pub fn only_series(lines: [Str]) -> Series {
   [only] = series_of(night_of(lines)) else panic("these should be one series")
   only
+}
+
+// The nights are begun in turn, with ids that count from "1", and the last is open.
+pub fn season_of(nights: [Night]) -> Season {
+  var season = Season(Map(), example_desk(example_night()))
+  for i, night in nights {
+    season.begin("{i + 1}", night.evening, night.offset)
+    season.set_night(night)
+  }
+
+  season
 }

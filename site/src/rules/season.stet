@@ -1,0 +1,96 @@
+// All the nights that the observer has kept, and which one is open.
+import json { Json }
+import ./clock { Evening, Offset }
+import ./night { Night }
+
+// A log that was begun later has a larger `begun`.
+pub data Log { begun: Int, night: Night }
+pub Log is Json
+
+// Which night is open. The example has no id, so there's nowhere to keep it. `log` stands in while
+// nothing is kept under the id, so it's the example or an empty log.
+pub data Desk { id: Text?, log: Log }
+pub Desk is Json
+
+pub fn example_desk(example: Night) -> Desk {
+  Desk { id: none, log: Log { begun: 0, night: example } }
+}
+
+pub type Season { pub readonly kept: Map<Text, Log>, pub readonly desk: Desk }
+
+pub fn Season.new(take kept: Map<Text, Log>, take desk: Desk) -> Season { Season { kept, desk } }
+
+pub fn Season.is_example(self) -> Bool { @desk.id is none }
+
+pub fn Season.open_log(self) -> Log {
+  if @desk.id is some(id) and @kept.get(id) is some(log) { log } else { @desk.log }
+}
+
+// The ids of the kept nights, with the latest evening first, and on a tie the last begun.
+pub fn Season.listed(self) -> List<Text> {
+  claim is_permutation(result, @kept.keys())
+  claim every i in 1..result.size {
+    (above, below) = (@kept[result[i - 1]], @kept[result[i]])
+    above.night.evening.day_number() > below.night.evening.day_number()
+      or (above.night.evening == below.night.evening and above.begun >= below.begun)
+  }
+
+  @kept.keys().sorted_by(id => (-Int(@kept[id].night.evening.day_number()), -@kept[id].begun, id))
+}
+
+// Every change to the open night comes through here. It's kept for as long as it has an entry.
+pub fn Season.set_night(edit self, night: Night) {
+  claim @open_log() == Log { begun: old @open_log().begun, night } and @desk.id == old @desk.id
+  claim if @desk.id is some(id) { @kept.has(id) == not night.entries.is_empty() }
+
+  // No other night changes, and the example is never kept.
+  claim every id: Text { @desk.id == id or @kept.get(id) == (old @kept).get(id) }
+  claim if @is_example() { identical(@kept, old @kept) }
+
+  log = Log { begun: @open_log().begun, night }
+  if @desk.id is some(id) and not night.entries.is_empty() {
+    @kept[id] = log
+  } else {
+    if @desk.id is some(id) { @kept.swap_remove(id) }
+    @desk.log = log
+  }
+}
+
+// Nothing of the night that was open is carried into the new one.
+pub fn Season.begin(edit self, id: Text, evening: Evening, offset: Offset) {
+  require not @kept.has(id)
+  claim identical(@kept, old @kept)
+  claim @desk.id == id and @open_log().night == Night(evening, offset)
+  claim every _, log in @kept { log.begun < @open_log().begun }
+
+  begun = (@kept.map((_, log) => log.begun).max() else 0) + 1
+  @desk = Desk { id, log: Log { begun, night: Night(evening, offset) } }
+}
+
+pub fn Season.show_example(edit self, example: Night) {
+  claim identical(@kept, old @kept)
+  claim @is_example() and @open_log().night == example
+
+  @desk = example_desk(example)
+}
+
+// This does nothing if the night has gone, as when another tab deleted it.
+pub fn Season.open(edit self, id: Text) {
+  claim identical(@kept, old @kept)
+  claim if @kept.get(id) is some(log) {
+    @desk.id == id and @open_log() == log
+  } else {
+    @desk == old @desk
+  }
+
+  if @desk.id == id { return }
+  log = @kept.get(id) else return
+  @desk = Desk { id, log: Log { ..log, night: Night(log.night.evening, log.night.offset) } }
+}
+
+pub fn Season.delete(edit self, id: Text) {
+  claim not @kept.has(id) and @desk == old @desk
+  claim every other: Text { other == id or @kept.get(other) == (old @kept).get(other) }
+
+  @kept.swap_remove(id)
+}
