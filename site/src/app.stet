@@ -9,6 +9,7 @@ import widgets/tooltips
 import ./device
 import ./logbook
 import ./rules/clock
+import ./shelf
 import ./views/checks_panel { ChecksPanel }
 import ./views/composer { AddPanel, CorrectionDialog }
 import ./views/log_table { LogTable }
@@ -28,8 +29,8 @@ const commands: List<shortcuts.Command<Shortcut>> = [
 action ask_for_new_night() {
   skip if running
 
-  if logbook.has_own_entries {
-    detail = "This clears the log, so download its report first if you haven't."
+  if logbook.has_practice_entries {
+    detail = "The example isn't kept, so this drops your practice entries."
     if not await dialog.confirm(
       "Start a new night?",
       detail: detail,
@@ -44,19 +45,24 @@ action ask_for_new_night() {
 }
 
 view Page() {
+  if shelf.is_ready { <Logbook/> } else { <div class="page dark" aria-busy="true"></div> }
+}
+
+view Logbook() {
   var listener = shortcuts.Listener()
 
   <div
     class="page dark"
     on.keydown={match @listener.press(event, commands) {
-      some(:undo) => logbook.undo_change()
-      some(:redo) => logbook.redo_change()
+      some(:undo) => shelf.undo_change()
+      some(:redo) => shelf.redo_change()
       none => {}
     }}
   >
     <TopBar/>
     <main>
       <NightHeader/>
+      <ReadingProblems/>
       <Introduction/>
       <div class="desk">
         <AddPanel/>
@@ -80,8 +86,8 @@ view TopBar() {
       class="ghost icon"
       aria-label="Undo"
       data-tip="Undo"
-      disabled={not logbook.can_undo}
-      on.click={logbook.undo_change()}
+      disabled={not shelf.can_undo}
+      on.click={shelf.undo_change()}
     >
       <Icon name={icons.undo_2}/>
     </button>
@@ -89,8 +95,8 @@ view TopBar() {
       class="ghost icon"
       aria-label="Redo"
       data-tip="Redo"
-      disabled={not logbook.can_redo}
-      on.click={logbook.redo_change()}
+      disabled={not shelf.can_redo}
+      on.click={shelf.redo_change()}
     >
       <Icon name={icons.redo_2}/>
     </button>
@@ -98,10 +104,21 @@ view TopBar() {
   </header>
 }
 
-view Introduction() {
-  if logbook.is_unreadable {
+view ReadingProblems() {
+  if shelf.is_desk_unreadable {
     <p class="alert danger" role="alert">"The night that this browser saved couldn't be read."</p>
   }
+  if shelf.is_unavailable {
+    <p class="alert danger" role="alert">"This browser wouldn't let the page read your nights."</p>
+  }
+  if shelf.unreadable_count > 0 {
+    <p class="alert danger" role="alert">
+      "{shelf.unreadable_count.with_noun("night", "nights")} that this browser saved couldn't be read."
+    </p>
+  }
+}
+
+view Introduction() {
   if logbook.is_example {
     <p class="introduction">
       "Judge a changing star between two steady neighbors, and this works out its brightness. "

@@ -1,7 +1,9 @@
 import test_tabs { BrowserTab, css, open_blank_tab, open_tab, wait }
 import ./rules/forecast
 import ./rules/helpers { evening }
-import ./views/helpers as views { findings, log_limit, log_lines, open_new_night, set_evening }
+import ./views/helpers as views {
+  findings, log_limit, log_lines, open_new_night, set_evening, stored_key,
+}
 
 with test_tabs
 
@@ -93,9 +95,9 @@ test "whichever offset a night has, its field shows it, and lists it once" (
   second: clock.Offset,
 ) {
   tab = open_new_night()
-  saved = tab.stored(:local, "night") else panic("the night should be saved")
+  saved = tab.stored(:local, "desk") else panic("the night should be saved")
   for offset in [first, second] {
-    tab.store(:local, "night", saved.replace(`"offset":0`, "\"offset\":{offset}"))
+    tab.store(:local, "desk", saved.replace(`"offset":0`, "\"offset\":{offset}"))
     expect tab.value("Your clock") == "{offset}"
 
     listed = tab.texts(css(".night option"))
@@ -186,6 +188,15 @@ test "a date that's passed through while typing is never taken" {
   set_evening(tab, "2026-12-11")
   tab.click("Undo")
   expect tab.value("Evening of") == "2026-12-10" and tab.is_disabled("Undo")
+}
+
+test "a date that's still being typed isn't given to the next night that's opened" {
+  first = open_new_night()
+  second = open_tab("/")
+  first.type("Evening of", "2027-02-20")
+  second.click("New night")
+  wait(1s)
+  expect first.value("Evening of") == "2027-02-28" and second.value("Evening of") == "2027-02-28"
 }
 
 test "a date that's cleared leaves the night as it was" {
@@ -369,7 +380,6 @@ test "someone who comes back to a log the next day is reminded to start a new ni
   expect not tab.is_visible("start a new night")
   wait(6h)
   tab.click("start a new night")
-  tab.click("Clear the log")
   expect tab.texts(css("h1")) == ["1–2 March 2027"]
 }
 
@@ -419,7 +429,7 @@ test "two tabs that add to one night lose none of each other's entries" {
 
 test "a saved night that's damaged is reported" {
   tab = open_tab("/")
-  tab.store(:local, "night", "\{")
+  tab.store(:local, each("night", "desk"), "\{")
   tab.reload()
   expect tab.is_visible("The night that this browser saved couldn't be read.")
 }
@@ -427,11 +437,11 @@ test "a saved night that's damaged is reported" {
 test "a saved night with a time that no clock shows is reported too" {
   tab = open_new_night()
   log_limit(tab, "SS Ard", "02:30", "F 13.4")
-  saved = tab.stored(:local, "night") else panic("the night should be saved")
+  saved = tab.stored_file(stored_key(tab))?.text() else panic("the night should be saved")
   for (time, is_readable) in [(1439, true), (1440, false)] {
-    tab.store(:local, "night", saved.replace(`"time":150`, "\"time\":{time}"))
+    tab.store_file(stored_key(tab), saved.replace(`"time":150`, "\"time\":{time}").bytes)
     tab.reload()
-    expect tab.is_visible("The night that this browser saved couldn't be read.") != is_readable
+    expect tab.is_visible("1 night that this browser saved couldn't be read.") != is_readable
   }
 }
 

@@ -1,7 +1,6 @@
-// The night that's being typed up, which is saved in the browser. Every change to it can be undone.
-import json { Json }
+// The night that's being typed up, and the changes that can be made to it. Each can be undone.
+import page
 import storage
-import extra/undo
 import widgets/toasts
 import ./device
 import ./rules/checks { Finding }
@@ -9,28 +8,21 @@ import ./rules/clock { Evening, Offset }
 import ./rules/dates
 import ./rules/example { example_night }
 import ./rules/night { Night, Observation, Zone }
+import ./shelf
 
-data Saved { night: Night, is_example: Bool }
-Saved is Json
-
-var history = undo.History<Saved>.new(max_steps: 200)
-
-// Undoing after another tab's change would erase that change.
-live store = storage.slot("night", first_visit(), on.outside_change: @history.clear())
 live saved_observer = storage.slot("observer", Text(""))
 
-pub live current = @store.value.night
+// This is none for the example.
+pub live open_id = shelf.season.desk.id
+pub live current = shelf.season.open_log().night
 pub live zone = zone_on(dates.slips_from(@current.evening))
 pub live findings = checks.open_findings(@current, @zone)
-pub live is_example = @store.value.is_example
-pub live is_unreadable = @store.is_unreadable
+pub live is_example = shelf.season.is_example()
 pub live observer = @saved_observer.value
-pub live can_undo = @history.can_undo()
-pub live can_redo = @history.can_redo()
 
 // The example's own entries were all typed on its night, so any others are the observer's.
-pub live has_own_entries =
-  @current.entries.any(entry => not @is_example or entry.typed_at != example.typed_at())
+pub live has_practice_entries =
+  @is_example and @current.entries.any(entry => entry.typed_at != example.typed_at())
 
 // A night that's on the device's clock stays on it, which matters if summer time lies between. It
 // isn't on that clock if the device has gone to another zone since.
@@ -40,25 +32,19 @@ fn zone_on(evenings: [Evening]) -> Zone {
   Zone { offsets: Map.of(evenings, evening => (evening, device.offset_on(evening))) }
 }
 
-fn first_visit() -> Saved { Saved { night: example_night(), is_example: true } }
-
-fn change<R: Owned>(make_change: pure fn(edit Night) -> R) -> R {
-  before = copy @store.value
-  answer = @store.change(saved => make_change(edit saved.night))
-  if @store.value != before { @history.record(before) }
+fn change<R: Owned>(make_change: fn(edit Night) -> R) -> R {
+  var changed = copy @current
+  answer = make_change(edit changed)
+  shelf.change(season => season.set_night(changed))
   answer
 }
 
-fn replace_with(saved: Saved) {
-  @history.record(@store.value)
-  @store.set(saved)
-}
-
 pub fn start_new_night() {
-  replace_with(Saved { night: device.new_night(), is_example: false })
+  empty = device.new_night()
+  shelf.change(season => season.begin(page.uuid(), empty.evening, empty.offset))
 }
 
-pub fn show_example() { replace_with(first_visit()) }
+pub fn show_example() { shelf.change(season => season.show_example(example_night())) }
 
 pub fn move_to(evening: Evening) {
   offset = @current.moved_to(evening, zone_on([evening])).offset
@@ -94,13 +80,3 @@ pub fn overrule(finding: Finding) {
 }
 
 pub fn set_observer(name: Text) { @saved_observer.set(name) }
-
-pub fn undo_change() {
-  var saved = copy @store.value
-  if @history.undo(edit saved) { @store.set(saved) }
-}
-
-pub fn redo_change() {
-  var saved = copy @store.value
-  if @history.redo(edit saved) { @store.set(saved) }
-}

@@ -12,9 +12,11 @@ import ./observation_form { ObservationForm }
 import ./star_chart { StarChart }
 
 var new_draft = Draft { star: :r_lucernae }
-var correcting: Entry? = none
 
-pub fn begin_correcting(entry: Entry) { @correcting = entry }
+// An entry's id means nothing in another night, so the night's id is held with it.
+var correcting: (Text?, Entry)? = none
+
+pub fn begin_correcting(entry: Entry) { @correcting = (logbook.open_id, entry) }
 
 pub fn show_chart(star: Star) {
   @new_draft.star = star
@@ -32,7 +34,7 @@ pub view AddPanel() {
   <section class="panel" id="add" aria-labelledby="add-title">
     <header>
       <h2 id="add-title">"Add an observation"</h2>
-      <NotebookButton/>
+      <NotebookButton key={logbook.open_id}/>
     </header>
     <Composer id="new" draft={edit @new_draft}>
       <ObservationForm id="new-time" draft={edit @new_draft} original={none} on.finish={add(value)}>
@@ -43,16 +45,18 @@ pub view AddPanel() {
 }
 
 pub view CorrectionDialog() {
-  entry = @correcting else return
+  (night_id, entry) = @correcting else return
 
-  <Correction key={entry.id} entry={entry} on.close={@correcting = none}/>
+  <Correction key={entry.id} night_id={night_id} entry={entry} on.close={@correcting = none}/>
 }
 
-view Correction(entry: Entry, on.close) {
+view Correction(night_id: Text?, entry: Entry, on.close) {
   var draft = draft_of(entry.seen)
 
   fn save(seen: Observation) {
-    if logbook.current.entry(entry.id) == entry {
+    if logbook.open_id != night_id {
+      toasts.show("Nothing was saved, because another night is open now.", kind: :error)
+    } else if logbook.current.entry(entry.id) == entry {
       logbook.correct(entry.id, seen)
     } else {
       toasts.show("Nothing was saved, because another tab changed that entry.", kind: :error)

@@ -1,5 +1,5 @@
 import test_tabs { BrowserTab, css, open_tab, role }
-import ./helpers { open_new_night }
+import ./helpers { open_new_night, log_night }
 
 with test_tabs
 
@@ -82,13 +82,13 @@ test "a reversed scale is pointed out as it's typed, and stays out of the report
   expect tab.texts(css("#log .standing")) == ["Reversed"] and tab.is_disabled("Download")
 }
 
-test "a new night asks before it clears someone's own log" {
-  tab = open_new_night()
+test "a new night asks before it drops someone's practice entries" {
+  tab = open_tab("/")
   fill_in(tab, "22:00", "B 8.1", "D 9.8")
   tab.click("Add to the log")
   tab.click("New night")
   tab.click("Cancel")
-  expect tab.count(css("#log .time")) == 1
+  expect tab.count(css("#log .time")) == 14
   tab.click("New night")
   tab.click("Clear the log")
   expect tab.count(css("#log .time")) == 0
@@ -185,4 +185,15 @@ test "the form takes a space between digits only for the colon" {
   }
 
   expect tab.texts(css("#log .time")) == ["23:40", "02:35"]
+}
+
+test "a correction isn't saved into another night, even one with the very same entry" {
+  first = open_tab("/")
+  log_night(first, 20, ["SS Ard 22:00 <F"])
+  first.click("Correct SS Ard at 22:00")
+  first.type(css("#corrected-time"), "23:00")
+  log_night(open_tab("/"), 21, ["SS Ard 22:00 <F"])
+  first.click("Save")
+  expect first.has_text(css(".toasts"), "another night is open now")
+  expect first.value("Evening of") == "2027-02-21" and first.texts(css("#log .time")) == ["22:00"]
 }

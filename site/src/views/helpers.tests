@@ -1,5 +1,7 @@
+import json
 import test_tabs { BrowserTab, css, open_tab, role, wait }
 import ../rules/chart { Star }
+import ../rules/season { Desk }
 
 // The tests' clock starts at 09:00 UTC on 1 March 2027, so this is the night of 28 February.
 pub fn open_new_night() -> BrowserTab {
@@ -27,12 +29,28 @@ pub fn log_lines(tab: BrowserTab, lines: [Str]) {
   tab.click("Add {lines.size.with_noun("entry", "entries")}")
 }
 
+// Begins a night for that day of February 2027.
+pub fn log_night(tab: BrowserTab, day: Int, lines: [Str]) {
+  tab.click("New night")
+  set_evening(tab, "2027-02-{day.zero_pad(2)}")
+  log_lines(tab, lines)
+}
+
+// The name of the file that the open night is kept in.
+pub fn stored_key(tab: BrowserTab) -> Text {
+  desk = json.try_decode<Desk>(tab.stored(:local, "desk") else panic("a night should be open"))
+  "nights/{desk?.id else panic("it shouldn't be the example")}"
+}
+
 pub fn findings(tab: BrowserTab) -> List<Text> { tab.texts(css(".finding h3")) }
+
+pub fn report_of(tab: BrowserTab) -> Text {
+  tab.click("Copy")
+  tab.copied() else panic("the report should be copied")
+}
 
 // The rows of the report as it's copied, each from its time on.
 pub fn rows(tab: BrowserTab) -> List<Text> {
-  tab.click("Copy")
-  report = tab.copied() else panic("the report should be copied")
-  lines = report.lines().filter(line => Star.all.any(star => line.starts_with(star.short)))
+  lines = report_of(tab).lines().filter(line => Star.all.any(star => line.starts_with(star.short)))
   lines.map(line => line.words().list()[4..].join(" "))
 }

@@ -21,7 +21,7 @@ pub view NightHeader() {
       <h1>{clock.night_text(@night.evening)}</h1>
     </hgroup>
     <div class="fields">
-      <EveningField/>
+      <EveningField key={logbook.open_id}/>
       <label>
         "Your clock"
         <select value={@night.offset} on.change={logbook.set_offset(value)}>
@@ -54,6 +54,9 @@ pub view NightHeader() {
 view EveningField() {
   var typed: time.Date? = logbook.current.evening
 
+  // Another night may be opened before the date is taken, and mustn't be given it.
+  var night_id = logbook.open_id
+
   task follow_night {
     restart on logbook.current.evening
 
@@ -68,6 +71,7 @@ view EveningField() {
   }
 
   fn take_date() {
+    if logbook.open_id != @night_id { return }
     if @typed is some(date) and Evening.of(date) is some(evening) { logbook.move_to(evening) }
   }
 

@@ -1,0 +1,105 @@
+// Where the season is saved in the browser. Each kept night is a record of its own, so that one
+// which can't be read spoils no other.
+import codec
+import json { Json }
+import page
+import sha256
+import storage
+import extra/undo
+import ./rules/example { example_night }
+import ./rules/night { Night }
+import ./rules/season { Log, Season, example_desk }
+
+var history = undo.History<Season>.new(max_steps: 200)
+
+// Undoing after another tab's change would erase that change.
+live records = storage.records<Log>("nights", on.outside_change: @history.clear())
+live desk = storage.slot("desk", example_desk(example_night()), on.outside_change: @history.clear())
+
+// The page used to save just one night, like this.
+data Saved { night: Night, is_example: Bool }
+Saved is Json
+
+live only_night = storage.slot("night", Saved { night: example_night(), is_example: true })
+
+// Nothing may be changed sooner, or Undo would go back to a season that lacked the saved nights.
+pub var is_ready = false
+
+pub live season = Season(@records.all, @desk.value)
+pub live can_undo = @history.can_undo()
+pub live can_redo = @history.can_redo()
+pub live unreadable_count = @records.unreadable.size
+pub live is_unavailable = @records.is_unavailable
+
+pub live is_desk_unreadable =
+  @desk.is_unreadable or (@only_night.is_unreadable and @desk.found is none)
+
+task load {
+  await until not @records.is_loading
+  found = copy @only_night.found
+  if found is some(saved) { save(with_only_night(saved)) }
+  @is_ready = true
+
+  // The old copy stays until the new one is safe.
+  if found is none or @desk.has_failed { return }
+  await until @records.is_saved
+  if @only_night.found == found { _ = Storage.set(:local, "night", none) }
+}
+
+// The id comes from the night itself, so it's kept once even if two tabs take it in together.
+fn with_only_night(saved: Saved) -> Season {
+  id = codec.hex(sha256.sha256(json.encode(saved.night)))
+  var next = copy @season
+  if saved.is_example {
+    next.show_example(saved.night)
+  } else if next.kept.has(id) {
+    next.open(id)
+  } else {
+    next.begin(id, saved.night.evening, saved.night.offset)
+    next.set_night(saved.night)
+  }
+
+  next
+}
+
+// Makes a change as one step that can be undone.
+pub fn change(make_change: fn(edit Season)) {
+  var before = copy @season
+
+  // The empty log that stands in for a night which couldn't be read mustn't be saved over it.
+  if before.desk.id is some(id)
+      and not before.kept.has(id)
+      and (@records.is_unavailable or @records.unreadable.has(id)) {
+    before = Season(before.kept, season.Desk { ..before.desk, id: page.uuid() })
+  }
+
+  var after = copy before
+  make_change(edit after)
+  if after == before { return }
+  @history.record(before)
+  save(after)
+}
+
+// Only the nights that differ are written, and they're stored all or none.
+fn save(next: Season) {
+  before = copy @season
+  for id, log in next.kept {
+    if before.kept.get(id) != log { @records.set(id, log) }
+  }
+
+  for id, _ in before.kept {
+    if not next.kept.has(id) { @records.remove(id) }
+  }
+
+  if next.desk != before.desk or @desk.found is none or @desk.has_failed { @desk.set(next.desk) }
+}
+
+pub fn undo_change() {
+  var next = copy @season
+  if @history.undo(edit next) { save(next) }
+}
+
+pub fn redo_change() {
+  var next = copy @season
+  if @history.redo(edit next) { save(next) }
+}

@@ -1,0 +1,102 @@
+import test_tabs { BrowserTab, css, open_blank_tab, open_tab }
+import ./views/helpers { findings, log_lines, log_night, open_new_night, report_of, stored_key }
+
+with test_tabs
+
+// The page that held only one night saved this, and wrote `old_report` for it.
+const old_night = `{"night":{"evening":"2027-02-27","offset":0,"is_clock_chosen":false,"entries":[`
+  + `{"id":1,"seen":{"star":"ss_ardeae","time":1320,"sighting":{"between":{"brighter":"c",`
+  + `"steps":{"from_brighter":0,"from_fainter":7},"fainter":"d"}}},`
+  + `"typed_at":30064860,"is_set_aside":false},`
+  + `{"id":2,"seen":{"star":"ss_ardeae","time":1325,"sighting":{"between":{"brighter":"c",`
+  + `"steps":{"from_brighter":5,"from_fainter":2},"fainter":"d"}}},`
+  + `"typed_at":30064860,"is_set_aside":false},`
+  + `{"id":3,"seen":{"star":"r_lucernae","time":1380,"sighting":{"between":{"brighter":"e",`
+  + `"steps":{"from_brighter":5,"from_fainter":7},"fainter":"f"}}},`
+  + `"typed_at":30064860,"is_set_aside":true},`
+  + `{"id":4,"seen":{"star":"w_fusi","time":1410,"sighting":{"between":{"brighter":"d",`
+  + `"steps":{"from_brighter":2,"from_fainter":2},"fainter":"b"}}},`
+  + `"typed_at":30064860,"is_set_aside":false}],`
+  + `"accepted":["disagreement: 1 SS Ard 22:00 C(0)V(7)D, 2 SS Ard 22:05 C(5)V(2)D"],`
+  + `"next_id":5},"is_example":false}`
+
+const old_report = """
+  LAMPLIGHTERS' VARIABLE STAR ASSOCIATION
+  Observer  (not given)
+  Night     27–28 February 2027, clock on UTC
+
+  Star    Julian date   UT                Mag    N  Neighbors  Remarks
+  SS Ard  2461464.4188  2027-02-27 22:03  11.8:  2  CD         looks differ by 0.50
+
+  Left out: 2 of 4 entries in the log.
+
+  < fainter than    : uncertain    N looks behind the figure
+
+  """
+
+fn open_with_old(saved: Str, is_full: Bool = false) -> BrowserTab {
+  tab = open_blank_tab()
+  tab.store(:local, "night", saved)
+  tab.set_storage_full(is_full)
+  tab.visit("/")
+  tab
+}
+
+test "the night that the old page saved opens with the same report and checks" {
+  tab = open_with_old(old_night)
+  for _ in 0..2 {
+    expect report_of(tab) == old_report and findings(tab) == ["W Fus at 23:30 is reversed"]
+    expect tab.is_disabled("Undo") and tab.stored_file(stored_key(tab)) is not none
+    tab.reload()
+  }
+
+  // It's only taken in once.
+  tab.click("Remove W Fus at 23:30")
+  tab.reload()
+  expect findings(tab).is_empty() and tab.count(css("#log .time")) == 3
+}
+
+test "the old page's night isn't given up until it has been saved anew" {
+  tab = open_with_old(old_night, is_full: true)
+  expect report_of(tab) == old_report
+  expect tab.is_visible("Your changes couldn't be saved on this device.")
+  tab.click("New night")
+  tab.set_storage_full(false)
+  tab.reload()
+  expect report_of(tab) == old_report
+}
+
+test "an example that the old page saved is still the example, as it was left" {
+  tab = open_with_old(old_night.replace(`"is_example":false`, `"is_example":true`))
+  tab.reload()
+  expect report_of(tab) == "EXAMPLE: invented looks. Do not send.\n" + old_report
+}
+
+test "an empty log that the old page saved keeps its date and clock" {
+  tab = open_with_old(`{"night":{"evening":"2027-02-20","offset":60},"is_example":false}`)
+  tab.reload()
+  expect tab.value("Evening of") == "2027-02-20" and tab.value("Your clock") == "60"
+}
+
+test "a new night asks nothing, and leaves the last one saved" {
+  tab = open_tab("/")
+  log_night(tab, 20, ["SS Ard 01:30 <F"])
+  key = stored_key(tab)
+  saved = tab.stored_file(key)
+  tab.click("New night")
+  expect tab.count(css("dialog")) == 0 and tab.count(css("#log .time")) == 0
+  expect saved is not none and tab.stored_file(key) == saved
+  expect tab.stored_file(stored_key(tab)) is none
+}
+
+test "a night that can't be read is reported, and isn't saved over" {
+  tab = open_new_night()
+  log_lines(tab, ["SS Ard 01:30 <F"])
+  key = stored_key(tab)
+  tab.store_file(key, "\{".bytes)
+  tab.reload()
+  log_lines(tab, ["SS Ard 02:30 <F"])
+  tab.reload()
+  expect tab.is_visible("1 night that this browser saved couldn't be read.")
+  expect tab.texts(css("#log .time")) == ["02:30"] and tab.stored_file(key)?.text() == "\{"
+}
