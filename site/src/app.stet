@@ -13,6 +13,7 @@ import ./shelf
 import ./views/checks_panel { ChecksPanel }
 import ./views/composer { AddPanel, CorrectionDialog }
 import ./views/log_table { LogTable }
+import ./views/my_nights { MyNightsButton, may_leave_example }
 import ./views/night_header { NightHeader }
 import ./views/night_plot { NightPlot }
 import ./views/report_sheet { ReportSheet }
@@ -29,19 +30,7 @@ const commands: List<shortcuts.Command<Shortcut>> = [
 action ask_for_new_night() {
   skip if running
 
-  if logbook.has_practice_entries {
-    detail = "The example isn't kept, so this drops your practice entries."
-    if not await dialog.confirm(
-      "Start a new night?",
-      detail: detail,
-      accept: "Clear the log",
-      is_destructive: true,
-    ) {
-      return
-    }
-  }
-
-  logbook.start_new_night()
+  if await may_leave_example("Start a new night?") { logbook.start_new_night() }
 }
 
 view Page() {
@@ -100,6 +89,7 @@ view TopBar() {
     >
       <Icon name={icons.redo_2}/>
     </button>
+    <MyNightsButton/>
     <button on.click={ask_for_new_night()}>"New night"</button>
   </header>
 }

@@ -8,6 +8,7 @@ import ./rules/clock { Evening, Offset }
 import ./rules/dates
 import ./rules/example { example_night }
 import ./rules/night { Night, Observation, Zone }
+import ./rules/season { Season }
 import ./shelf
 
 live saved_observer = storage.slot("observer", Text(""))
@@ -15,7 +16,7 @@ live saved_observer = storage.slot("observer", Text(""))
 // This is none for the example.
 pub live open_id = shelf.season.desk.id
 pub live current = shelf.season.open_log().night
-pub live zone = zone_on(dates.slips_from(@current.evening))
+pub live zone = open_zone_on(dates.slips_from(@current.evening))
 pub live findings = checks.open_findings(@current, @zone)
 pub live is_example = shelf.season.is_example()
 pub live observer = @saved_observer.value
@@ -26,10 +27,19 @@ pub live has_practice_entries =
 
 // A night that's on the device's clock stays on it, which matters if summer time lies between. It
 // isn't on that clock if the device has gone to another zone since.
-fn zone_on(evenings: [Evening]) -> Zone {
-  if @is_example or @current.is_clock_chosen { return Zone {} }
-  if @current.offset != device.offset_on(@current.evening) { return Zone {} }
+fn zone_on(night: Night, evenings: [Evening]) -> Zone {
+  if night.is_clock_chosen or night.offset != device.offset_on(night.evening) { return Zone {} }
   Zone { offsets: Map.of(evenings, evening => (evening, device.offset_on(evening))) }
+}
+
+// The example keeps its own clock.
+fn open_zone_on(evenings: [Evening]) -> Zone {
+  if @is_example { Zone {} } else { zone_on(@current, evenings) }
+}
+
+// The checks that a kept night would have if it were opened.
+pub fn findings_of(night: Night) -> List<Finding> {
+  checks.open_findings(night, zone_on(night, dates.slips_from(night.evening)))
 }
 
 fn change<R: Owned>(make_change: fn(edit Night) -> R) -> R {
@@ -39,15 +49,26 @@ fn change<R: Owned>(make_change: fn(edit Night) -> R) -> R {
   answer
 }
 
-pub fn start_new_night() {
+fn begin_empty_log(edit season: Season) {
   empty = device.new_night()
-  shelf.change(season => season.begin(page.uuid(), empty.evening, empty.offset))
+  season.begin(page.uuid(), empty.evening, empty.offset)
 }
+
+pub fn start_new_night() { shelf.change(begin_empty_log) }
 
 pub fn show_example() { shelf.change(season => season.show_example(example_night())) }
 
+pub fn open_night(id: Text) { shelf.change(season => season.open(id)) }
+
+pub fn delete_night(id: Text) {
+  shelf.change(season => {
+    season.delete(id)
+    if season.desk.id == id { begin_empty_log(edit season) }
+  })
+}
+
 pub fn move_to(evening: Evening) {
-  offset = @current.moved_to(evening, zone_on([evening])).offset
+  offset = @current.moved_to(evening, open_zone_on([evening])).offset
   change(it => (it.evening, it.offset) = (evening, offset))
 }
 

@@ -1,5 +1,7 @@
 import test_tabs { BrowserTab, css, open_blank_tab, open_tab }
-import ./views/helpers { findings, log_lines, log_night, open_new_night, report_of, stored_key }
+import ./views/helpers {
+  findings, log_lines, log_night, my_nights, open_new_night, report_of, stored_key,
+}
 
 with test_tabs
 
@@ -47,6 +49,7 @@ test "the night that the old page saved opens with the same report and checks" {
   for _ in 0..2 {
     expect report_of(tab) == old_report and findings(tab) == ["W Fus at 23:30 is reversed"]
     expect tab.is_disabled("Undo") and tab.stored_file(stored_key(tab)) is not none
+    expect my_nights(tab) == ["27–28 February 2027: 4, 1"]
     tab.reload()
   }
 
@@ -70,6 +73,11 @@ test "an example that the old page saved is still the example, as it was left" {
   tab = open_with_old(old_night.replace(`"is_example":false`, `"is_example":true`))
   tab.reload()
   expect report_of(tab) == "EXAMPLE: invented looks. Do not send.\n" + old_report
+  expect my_nights(tab).is_empty()
+  log_lines(tab, ["SS Ard 03:10 B5V5C"])
+  tab.click("New night")
+  tab.click("Clear the log")
+  expect my_nights(tab).is_empty()
 }
 
 test "an empty log that the old page saved keeps its date and clock" {

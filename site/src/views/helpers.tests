@@ -54,3 +54,35 @@ pub fn rows(tab: BrowserTab) -> List<Text> {
   lines = report_of(tab).lines().filter(line => Star.all.any(star => line.starts_with(star.short)))
   lines.map(line => line.words().list()[4..].join(" "))
 }
+
+// Logs the 20th, the 27th and then the 24th, and gives their reports with the latest first.
+pub fn log_three_nights(tab: BrowserTab) -> List<Text> {
+  log_night(tab, 20, ["SS Ard 01:30 <F"])
+  earliest = report_of(tab)
+  log_night(tab, 27, ["SS Ard 22:00 C0V7D", "SS Ard 22:05 C5V2D"])
+  latest = report_of(tab)
+  log_night(tab, 24, ["SS Ard 23:50 B5V5C", "SS Ard 00:30 B3V4C"])
+  [latest, report_of(tab), earliest]
+}
+
+// Each row of "My nights", as its date and then its counts of entries and of open checks.
+pub fn my_nights(tab: BrowserTab) -> List<Text> {
+  tab.click("My nights")
+  dates = tab.texts(css("#nights .date"))
+  (entries, checks) = (tab.texts(css("#nights .entries")), tab.texts(css("#nights .checks")))
+  tab.click("Close")
+  List.filled_by(dates.size, i => "{dates[i]}: {entries[i]}, {checks[i]}")
+}
+
+// The rows count from 0.
+pub fn open_night(tab: BrowserTab, row: Int) {
+  tab.click("My nights")
+  tab.click(css("#nights tbody tr:nth-child({row + 1}) .date"))
+}
+
+pub fn delete_night(tab: BrowserTab, row: Int) {
+  tab.click("My nights")
+  tab.click(css("#nights tbody tr:nth-child({row + 1}) .icon"))
+  tab.click("Delete")
+  tab.click("Close")
+}
