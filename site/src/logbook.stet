@@ -17,7 +17,8 @@ live saved_observer = storage.slot("observer", Text(""))
 pub live open_id = shelf.season.desk.id
 pub live current = shelf.season.open_log().night
 pub live zone = open_zone_on(dates.slips_from(@current.evening))
-pub live findings = checks.open_findings(@current, @zone)
+pub live own_findings = checks.open_findings(@current, @zone)
+pub live findings = @own_findings + checks.across_nights(@current, @open_id, shelf.season)
 pub live is_example = shelf.season.is_example()
 pub live observer = @saved_observer.value
 
@@ -38,8 +39,9 @@ fn open_zone_on(evenings: [Evening]) -> Zone {
 }
 
 // The checks that a kept night would have if it were opened.
-pub fn findings_of(night: Night) -> List<Finding> {
+pub fn findings_of(id: Text, night: Night) -> List<Finding> {
   checks.open_findings(night, zone_on(night, dates.slips_from(night.evening)))
+    + checks.across_nights(night, id, shelf.season)
 }
 
 fn change<R: Owned>(make_change: fn(edit Night) -> R) -> R {
@@ -66,6 +68,8 @@ pub fn delete_night(id: Text) {
     if season.desk.id == id { begin_empty_log(edit season) }
   })
 }
+
+pub fn join_nights() { shelf.change(season => season.join()) }
 
 pub fn move_to(evening: Evening) {
   offset = @current.moved_to(evening, open_zone_on([evening])).offset

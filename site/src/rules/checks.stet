@@ -6,6 +6,7 @@ import ./dates { DateDoubt }
 import ./night { Entry, Night, Zone }
 import ./notebook
 import ./seam
+import ./season { Season }
 import ./series { Series, look_at, series_of }
 import ./sighting { Comparison }
 
@@ -17,6 +18,8 @@ pub type Finding =
   | disagreement(Series)
   // These series of one star missed its forecast.
   | surprise(Star, List<Series>)
+  // The kept nights with these ids have the same evening.
+  | same_evening(List<Text>)
 
 // The findings that haven't been mended or overruled. The date comes first, since it affects the
 // rest, and while it's in doubt it stands in for the forecasts that were missed.
@@ -42,6 +45,17 @@ pub fn open_findings(night: Night, zone: Zone) -> List<Finding> {
   }
 
   if not is_date_in_doubt { findings.append(surprises_by_star(night)) }
+  findings.filter(finding => finding.is_open(night))
+}
+
+// The open findings that come from holding a night against the other kept ones. No report depends
+// on these. `id` is the night's, which is none for the example.
+pub fn across_nights(night: Night, id: Text?, season: Season) -> List<Finding> {
+  claim if id is none { result.is_empty() }
+
+  others = season.others_on(night.evening, id else return [])
+  var findings = List<Finding>()
+  if not others.is_empty() { findings.push(:same_evening(others)) }
   findings.filter(finding => finding.is_open(night))
 }
 
@@ -149,7 +163,7 @@ pub fn Finding.can_be_overruled(self, night: Night) -> Bool {
     :date(doubt) => doubt.reason is not :future(_)
     :daytime(entry) => not night.is_in_future(entry)
     :reversed(_, _) => false
-    :disagreement(_) | :surprise(_, _) => true
+    :disagreement(_) | :surprise(_, _) | :same_evening(_) => true
   }
 }
 
@@ -163,6 +177,7 @@ pub fn Finding.entries(self) -> List<Entry> {
     :daytime(entry) | :reversed(entry, _) => [entry]
     :disagreement(series) => series.entries()
     :surprise(_, missed) => missed.flat_map(series => series.entries())
+    :same_evening(_) => []
   }
 }
 
@@ -174,6 +189,7 @@ pub fn Finding.key(self, night: Night) -> Text {
     :reversed(_, _) => "reversed"
     :disagreement(_) => "disagreement"
     :surprise(_, _) => "surprise {night.evening} {clock.offset_text(night.offset)}"
+    :same_evening(others) => "same evening {night.evening} {others.join(" ")}"
   }
 
   facts = @entries().map(entry => "{entry.id} {notebook.write_line(entry.seen)}")

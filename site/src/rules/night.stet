@@ -109,6 +109,58 @@ pub fn Night.remove(edit self, id: Int) {
   _ = @entries.remove(at)
 }
 
+// Takes in entries from other logs of the same evening, as they are.
+pub fn Night.join(edit self, others: [Entry]) {
+  // No observation is lost, none that could be reported is left out, and none is made up or
+  // altered.
+  claim every entry in old @entries { @holds(entry) }
+  claim every entry in others { @holds(entry) }
+  claim every it in @entries { has_copy(old @entries, it) or has_copy(others, it) }
+
+  claim if has_no_line_twice(old @entries) { has_no_line_twice(@entries) }
+  claim (@evening, @offset, @accepted) == (old @evening, old @offset, old @accepted)
+
+  for entry in others { @take_in(entry) }
+}
+
+fn Night.take_in(edit self, entry: Entry) {
+  at = @entries.find_where(it => it.seen == entry.seen) else {
+    @entries.push(Entry { ..entry, id: @next_id })
+    @next_id += 1
+    return
+  }
+
+  if @rank(entry) < @rank(@entries[at]) { @entries[at] = Entry { ..entry, id: @entries[at].id } }
+}
+
+// Of two copies of a line, the one that ranks lower is kept. So a join takes none out of a report.
+fn Night.rank(self, entry: Entry) -> (Bool, Bool, Instant) {
+  (entry.is_set_aside, @is_in_future(entry), entry.typed_at)
+}
+
+// The night has this entry's line, and has it no less fit to report than the entry is.
+pub spec fn Night.holds(self, entry: Entry) -> Bool {
+  any it in @entries {
+    it.seen == entry.seen
+      and (entry.is_set_aside or not it.is_set_aside)
+      and (entry.is_set_aside or @is_in_future(entry) or not @is_in_future(it))
+  }
+}
+
+pub spec fn has_copy(entries: [Entry], entry: Entry) -> Bool {
+  any it in entries {
+    it.seen == entry.seen
+      and it.typed_at == entry.typed_at
+      and it.is_set_aside == entry.is_set_aside
+  }
+}
+
+spec fn has_no_line_twice(entries: [Entry]) -> Bool {
+  every j in 0..entries.size {
+    every i in 0..j { entries[i].seen != entries[j].seen }
+  }
+}
+
 // A change to one entry leaves the other entries, the date and the clock as they were.
 spec fn keeps_others(before: Night, after: Night, id: Int) -> Bool {
   after.entries.filter(entry => entry.id != id) == before.entries.filter(entry => entry.id != id)

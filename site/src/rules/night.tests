@@ -53,6 +53,29 @@ test "correcting an entry that's set aside doesn't put it back" {
   expect night.entries[0].is_set_aside and night.entries[0].seen.time == 22 * 60 + 5
 }
 
+test "a line in both logs is kept as its copy that's in use, and then as the first typed" {
+  (is_early_aside, is_late_aside) = (each(false, true), each(false, true))
+  var early = night_of(["R Luc 22:00 <F"], typed_at: next_noon())
+  var late = night_of(["R Luc 22:00 <F"], typed_at: next_noon() + 60)
+  early.set_aside(1, is_early_aside)
+  late.set_aside(1, is_late_aside)
+  expected = if is_early_aside and not is_late_aside { late.entries } else { early.entries }
+  for (one, other) in [(early, late), (late, early)] {
+    var joined = copy one
+    joined.join(other.entries)
+    expect joined.entries == expected
+  }
+}
+
+test "a line that's reported in one log isn't left out for a copy that's in the future" {
+  early = night_of(["R Luc 22:00 <F"], typed_at: next_noon() - 24 * 60)
+  late = night_of(["R Luc 22:00 <F"])
+  (one, other) = each((early, late), (late, early))
+  var joined = copy one
+  joined.join(other.entries)
+  expect joined.entries == late.entries
+}
+
 test "a log is left over after twelve idle hours, or after one if a later night has begun" {
   night = night_of(["R Luc 22:00 <F"])
   (same, later) = (helpers.evening("2026-12-11"), helpers.evening("2026-12-12"))

@@ -94,3 +94,46 @@ pub fn Season.delete(edit self, id: Text) {
 
   @kept.swap_remove(id)
 }
+
+// The ids of the other kept nights that have this evening, in an order that never changes.
+pub fn Season.others_on(self, evening: Evening, id: Text) -> List<Text> {
+  claim every other: Text {
+    result.has(other) == (other != id and @kept.get(other)?.night.evening == evening)
+  }
+
+  @kept.keys().filter(other => other != id and @kept[other].night.evening == evening).sorted()
+}
+
+// Brings every other log of the open night's evening and clock into it.
+pub fn Season.join(edit self) {
+  spec before = old self
+  claim @desk.id == before.desk.id
+  claim if @is_example() { identical(self, before) }
+
+  // Each other night is either left just as it was, or has all of its lines in the open one.
+  claim every id, log in before.kept {
+    if is_joined(before, id) {
+      not @kept.has(id) and every entry in log.night.entries { @open_log().night.holds(entry) }
+    } else {
+      @desk.id == id or @kept.get(id) == log
+    }
+  }
+
+  claim every entry in before.open_log().night.entries { @open_log().night.holds(entry) }
+  claim if @desk.id is some(id) { @kept.has(id) == not @open_log().night.entries.is_empty() }
+
+  id = @desk.id else return
+  var night = @open_log().night
+  joined = @others_on(night.evening, id).filter(other => @kept[other].night.offset == night.offset)
+  night.join(joined.flat_map(other => @kept[other].night.entries))
+  @set_night(night)
+  @kept.retain((other, _) => not joined.has(other))
+}
+
+spec fn is_joined(season: Season, id: Text) -> Bool {
+  open = season.open_log().night
+  not season.is_example()
+    and season.desk.id != id
+    and season.kept.get(id) is some(log)
+    and (log.night.evening, log.night.offset) == (open.evening, open.offset)
+}

@@ -13,6 +13,7 @@ import ../rules/series { Series }
 import ../rules/sighting { Comparison }
 import ./disagreement { Disagreement }
 import ./finding_card { CorrectButton, FindingCard, RewriteButton }
+import ./same_evening { SameEvening }
 
 pub view ChecksPanel() {
   live count = logbook.findings.size
@@ -33,6 +34,7 @@ pub view ChecksPanel() {
           :reversed(entry, comparison) => <Reversed entry={entry} comparison={comparison}/>
           :disagreement(series) => <Disagreement series={series}/>
           :surprise(star, missed) => <Surprise star={star} missed={missed}/>
+          :same_evening(others) => <SameEvening others={others}/>
         }
       }
     </ul>

@@ -85,7 +85,7 @@ view Cell(id: Text, night: Night, field: Str, on.open) {
       </small>
     </span>
     "entries" => <span class="entries">{night.entries.size}</span>
-    "checks" => <CheckCount night={night}/>
+    "checks" => <CheckCount id={id} night={night}/>
     else => <button
       class="ghost icon small"
       aria-label="Delete {clock.night_text(night.evening)}"
@@ -96,8 +96,8 @@ view Cell(id: Text, night: Night, field: Str, on.open) {
   }
 }
 
-view CheckCount(night: Night) {
-  live count = logbook.findings_of(night).size
+view CheckCount(id: Text, night: Night) {
+  live count = logbook.findings_of(id, night).size
 
   <span class="checks" class.badge={@count > 0} class.warning={@count > 0}>{@count}</span>
 }

@@ -40,7 +40,9 @@ pub view ReportSheet() {
         <a href="#checks">
           "{logbook.findings.size.with_noun("check is", "checks are")} still open."
         </a>
-        " What's doubtful is marked below, and what's impossible is left out."
+        if not logbook.own_findings.is_empty() {
+          " What's doubtful is marked below, and what's impossible is left out."
+        }
       </p>
     }
     <pre class="paper" tabindex="0">{@text}</pre>
