@@ -5,20 +5,26 @@ import widgets/toasts
 import ./device
 import ./rules/checks { Finding }
 import ./rules/clock { Evening, Offset }
+import ./rules/curve
 import ./rules/dates
 import ./rules/example { example_night }
+import ./rules/jump
 import ./rules/night { Night, Observation, Zone }
 import ./rules/season { Season }
 import ./shelf
 
 live saved_observer = storage.slot("observer", Text(""))
+live slow_points = curve.points_of(shelf.season, jump.slow_star)
 
 // This is none for the example.
 pub live open_id = shelf.season.desk.id
 pub live current = shelf.season.open_log().night
 pub live zone = open_zone_on(dates.slips_from(@current.evening))
 pub live own_findings = checks.open_findings(@current, @zone)
-pub live findings = @own_findings + checks.across_nights(@current, @open_id, shelf.season)
+
+pub live findings =
+  @own_findings + checks.across_nights(@current, @open_id, shelf.season, @slow_points)
+
 pub live is_example = shelf.season.is_example()
 pub live observer = @saved_observer.value
 
@@ -41,7 +47,7 @@ fn open_zone_on(evenings: [Evening]) -> Zone {
 // The checks that a kept night would have if it were opened.
 pub fn findings_of(id: Text, night: Night) -> List<Finding> {
   checks.open_findings(night, zone_on(night, dates.slips_from(night.evening)))
-    + checks.across_nights(night, id, shelf.season)
+    + checks.across_nights(night, id, shelf.season, @slow_points)
 }
 
 fn change<R: Owned>(make_change: fn(edit Night) -> R) -> R {

@@ -2,9 +2,12 @@
 import ./blame { Cause }
 import ./chart { Star }
 import ./clock
+import ./curve { Point }
 import ./dates { DateDoubt }
+import ./jump { Jump }
 import ./night { Entry, Night, Zone }
 import ./notebook
+import ./report
 import ./seam
 import ./season { Season }
 import ./series { Series, look_at, series_of }
@@ -20,6 +23,7 @@ pub type Finding =
   | surprise(Star, List<Series>)
   // The kept nights with these ids have the same evening.
   | same_evening(List<Text>)
+  | jump(Jump)
 
 // The findings that haven't been mended or overruled. The date comes first, since it affects the
 // rest, and while it's in doubt it stands in for the forecasts that were missed.
@@ -49,13 +53,21 @@ pub fn open_findings(night: Night, zone: Zone) -> List<Finding> {
 }
 
 // The open findings that come from holding a night against the other kept ones. No report depends
-// on these. `id` is the night's, which is none for the example.
-pub fn across_nights(night: Night, id: Text?, season: Season) -> List<Finding> {
+// on these. `id` is the night's, which is none for the example. `slow_points` are the season's
+// for the slow star, which are passed in so that they're worked out once for all the nights.
+pub fn across_nights(
+  night: Night,
+  id: Text?,
+  season: Season,
+  slow_points: [Point],
+) -> List<Finding> {
   claim if id is none { result.is_empty() }
 
-  others = season.others_on(night.evening, id else return [])
+  own_id = id else return []
+  others = season.others_on(night.evening, own_id)
   var findings = List<Finding>()
   if not others.is_empty() { findings.push(:same_evening(others)) }
+  findings.append(jump.jumps_in(own_id, slow_points).map(it => Finding.jump(it)))
   findings.filter(finding => finding.is_open(night))
 }
 
@@ -163,7 +175,7 @@ pub fn Finding.can_be_overruled(self, night: Night) -> Bool {
     :date(doubt) => doubt.reason is not :future(_)
     :daytime(entry) => not night.is_in_future(entry)
     :reversed(_, _) => false
-    :disagreement(_) | :surprise(_, _) | :same_evening(_) => true
+    :disagreement(_) | :surprise(_, _) | :same_evening(_) | :jump(_) => true
   }
 }
 
@@ -178,6 +190,7 @@ pub fn Finding.entries(self) -> List<Entry> {
     :disagreement(series) => series.entries()
     :surprise(_, missed) => missed.flat_map(series => series.entries())
     :same_evening(_) => []
+    :jump(it) => it.later.line.entries()
   }
 }
 
@@ -190,8 +203,15 @@ pub fn Finding.key(self, night: Night) -> Text {
     :disagreement(_) => "disagreement"
     :surprise(_, _) => "surprise {night.evening} {clock.offset_text(night.offset)}"
     :same_evening(others) => "same evening {night.evening} {others.join(" ")}"
+    :jump(it) => return "jump: {facts_of(it.earlier)}, {facts_of(it.later)}"
   }
 
   facts = @entries().map(entry => "{entry.id} {notebook.write_line(entry.seen)}")
   "{kind}: {facts.join(", ")}"
+}
+
+// A line is known by what the report says of it, since a join gives its entries new ids.
+fn facts_of(point: Point) -> Text {
+  neighbors = report.neighbors(point.line).map(letter => letter.label).join("")
+  "{point.evening} {point.instant} {point.magnitude} {point.line.outcome().count} {neighbors}"
 }

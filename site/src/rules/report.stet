@@ -176,7 +176,7 @@ pub fn magnitude_text(series: Series) -> Text {
 }
 
 // Only the neighbors that the magnitude rests on.
-fn neighbors(series: Series) -> List<Letter> {
+pub fn neighbors(series: Series) -> List<Letter> {
   reading = series.outcome().reading
   used = series.looks.filter(look => if reading is :limit(_) {
     look.reading == reading

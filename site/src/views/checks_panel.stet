@@ -13,6 +13,7 @@ import ../rules/series { Series }
 import ../rules/sighting { Comparison }
 import ./disagreement { Disagreement }
 import ./finding_card { CorrectButton, FindingCard, RewriteButton }
+import ./jump_card { JumpCard }
 import ./same_evening { SameEvening }
 
 pub view ChecksPanel() {
@@ -35,6 +36,7 @@ pub view ChecksPanel() {
           :disagreement(series) => <Disagreement series={series}/>
           :surprise(star, missed) => <Surprise star={star} missed={missed}/>
           :same_evening(others) => <SameEvening others={others}/>
+          :jump(jump) => <JumpCard jump={jump}/>
         }
       }
     </ul>
