@@ -76,7 +76,7 @@ h1, h2 { font-family: var(--font-heading); font-weight: 400; letter-spacing: 0; 
   .desk > #checks {
     position: sticky;
     top: 4.25rem;
-    grid-area: 1 / 2 / span 4;
+    grid-area: 1 / 2 / span 5;
     align-self: start;
     max-height: calc(100dvh - 5.25rem);
     overflow-y: auto;

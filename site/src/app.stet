@@ -12,8 +12,9 @@ import ./rules/clock
 import ./shelf
 import ./views/checks_panel { ChecksPanel }
 import ./views/composer { AddPanel, CorrectionDialog }
+import ./views/light_curve { LightCurve }
 import ./views/log_table { LogTable }
-import ./views/my_nights { MyNightsButton, may_leave_example }
+import ./views/my_nights { MyNights, may_leave_example }
 import ./views/night_header { NightHeader }
 import ./views/night_plot { NightPlot }
 import ./views/report_sheet { ReportSheet }
@@ -39,6 +40,7 @@ view Page() {
 
 view Logbook() {
   var listener = shortcuts.Listener()
+  var is_listing = false
 
   <div
     class="page dark"
@@ -48,7 +50,7 @@ view Logbook() {
       none => {}
     }}
   >
-    <TopBar/>
+    <TopBar on.list={@is_listing = true}/>
     <main>
       <NightHeader/>
       <ReadingProblems/>
@@ -59,8 +61,12 @@ view Logbook() {
         <NightPlot/>
         <LogTable/>
         <ReportSheet/>
+        <LightCurve/>
       </div>
     </main>
+    if @is_listing {
+      <MyNights on.close={@is_listing = false}/>
+    }
     <CorrectionDialog/>
     <dialog.ConfirmDialog/>
     <toasts.ToastList/>
@@ -68,9 +74,11 @@ view Logbook() {
   </div>
 }
 
-view TopBar() {
+view TopBar(on.list) {
   <header class="top-bar">
-    <span class="name"><Icon name={icons.telescope}/>"Variable Star Night Report"</span>
+    <span class="name">
+      <Icon name={icons.telescope}/><span class="wide-only">"Variable Star Night Report"</span>
+    </span>
     <button
       class="ghost icon"
       aria-label="Undo"
@@ -89,7 +97,7 @@ view TopBar() {
     >
       <Icon name={icons.redo_2}/>
     </button>
-    <MyNightsButton/>
+    <button on.click={on.list()}>"My nights"</button>
     <button on.click={ask_for_new_night()}>"New night"</button>
   </header>
 }

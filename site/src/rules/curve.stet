@@ -80,3 +80,45 @@ pub fn points_of(season: Season, star: Star) -> List<Point> {
 pub fn Point.days_from(self, evening: Evening) -> Int {
   (Int(@evening.day_number()) - Int(evening.day_number())).abs()
 }
+
+pub const days_nearby = 15
+
+// A night's points are all in or all out, whichever side of midnight they're on.
+pub fn near(points: [Point], evening: Evening) -> List<Point> {
+  spec day = Int(evening.day_number())
+  claim result == points.filter(it => day - 15 <= it.evening.day_number() <= day + 15)
+
+  points.filter(point => point.days_from(evening) <= days_nearby)
+}
+
+// One side of the plot, which is marked `count` times after `from`.
+pub data Axis { from: Int, step: Int, count: Int } where step > 0 and count > 0
+
+// It takes in `low` and `high`, with at most `max_count` steps, each of a whole number of units.
+fn axis_over(low: Int, high: Int, unit: Int, max_count: Int) -> Axis {
+  require low <= high and unit > 0 and max_count > 0
+
+  from = low.floor_div(unit) * unit
+  units = (high - from) / unit + 1
+  units_a_step = units.ceil_div(max_count)
+  Axis { from, step: units_a_step * unit, count: units.ceil_div(units_a_step) }
+}
+
+pub fn Axis.marks(self) -> List<Int> { List.filled_by(@count + 1, i => @from + i * @step) }
+
+// As a percentage of the way along.
+pub fn Axis.place_of(self, value: Int) -> F64 { 100.0 * F64(value - @from) / F64(@count * @step) }
+
+// Instants run across, and are marked at noons, where Julian dates are whole. Magnitudes run down,
+// in hundredths, so brighter is higher.
+pub data Frame { across: Axis, down: Axis }
+
+pub fn frame_of(points: [Point]) -> Frame? {
+  instants = points.map(point => Int(point.instant) - clock.noon)
+  magnitudes = points.map(point => Int(point.magnitude.units))
+  days = axis_over(try instants.min(), try instants.max(), clock.minutes_a_day, 4)
+  Frame {
+    across: Axis { ..days, from: days.from + clock.noon },
+    down: axis_over(try magnitudes.min(), try magnitudes.max(), 50, 6),
+  }
+}

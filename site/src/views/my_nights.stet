@@ -30,16 +30,7 @@ pub fn ask_to_open(id: Text) -> Bool {
   true
 }
 
-pub view MyNightsButton() {
-  var is_open = false
-
-  <button on.click={@is_open = true}>"My nights"</button>
-  if @is_open {
-    <MyNights on.close={@is_open = false}/>
-  }
-}
-
-view MyNights(on.close) {
+pub view MyNights(on.close) {
   // The checks are only counted for the rows that are drawn, so nothing sorts by them.
   live columns = [
     data_table.column("night", "Night", cell_class: "card-top", has_data: false),
@@ -56,7 +47,12 @@ view MyNights(on.close) {
     if await ask_to_open(id) { await on.close() }
   }
 
-  <dialog.Dialog id="nights" aria-labelledby="nights-title" on.close={on.close()}>
+  <dialog.Dialog
+    id="nights"
+    class="wide-dialog"
+    aria-labelledby="nights-title"
+    on.close={on.close()}
+  >
     <h2 id="nights-title">"My nights"</h2>
     <data_table.Table
       table={@table}
