@@ -63,6 +63,19 @@ pub fn across_nights(
 ) -> List<Finding> {
   claim if id is none { result.is_empty() }
 
+  // Another log of the evening is always pointed out, until that's overruled.
+  claim if id is some(own) {
+    others = season.others_on(night.evening, own)
+    result.has(:same_evening(others))
+      == (not others.is_empty() and not night.accepted.has(Finding.same_evening(others).key(night)))
+  }
+
+  claim if id is some(own) {
+    every it in jump.jumps_in(own, slow_points) {
+      result.has(:jump(it)) or night.accepted.has(Finding.jump(it).key(night))
+    }
+  }
+
   own_id = id else return []
   others = season.others_on(night.evening, own_id)
   var findings = List<Finding>()

@@ -51,6 +51,10 @@ pub fn point_of(night_id: Text, evening: Evening, line: Series) -> Point {
 }
 
 fn points_in(night: Night, id: Text, star: Star) -> List<Point> {
+  claim every line in report.lines_of(night) {
+    if line.star == star { has_line(result, id, line) }
+  }
+
   lines = report.lines_of(night).filter(line => line.star == star)
   lines.map(line => point_of(id, night.evening, line))
 }
@@ -67,14 +71,32 @@ pub fn points_of(season: Season, star: Star) -> List<Point> {
 
   claim every id, log in season.kept {
     every line in report.lines_of(log.night) {
-      if line.star == star { result.has(point_of(id, log.night.evening, line)) }
+      if line.star == star { has_line(result, id, line) }
     }
   }
 
   claim every i in 1..result.size { result[i - 1].instant <= result[i].instant }
 
-  points = season.kept.keys().sorted().flat_map(id => points_in(season.kept[id].night, id, star))
+  ids = season.kept.keys().sorted()
+  points = ids.flat_map(id => points_in(season.kept[id].night, id, star))
+  prove every id, log in season.kept { ids.has(id) and identical(season.kept[id], log) }
+  prove every id in ids {
+    every point in points_in(season.kept[id].night, id, star) { points.has(point) }
+  }
+
+  prove every id, log in season.kept {
+    every line in report.lines_of(log.night) {
+      if line.star == star {
+        has_line(points_in(log.night, id, star), id, line) and has_line(points, id, line)
+      }
+    }
+  }
+
   points.sorted_by(point => point.instant)
+}
+
+spec fn has_line(points: [Point], id: Text, line: Series) -> Bool {
+  any point in points { point.night_id == id and point.line == line }
 }
 
 pub fn Point.days_from(self, evening: Evening) -> Int {

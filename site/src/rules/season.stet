@@ -125,9 +125,16 @@ pub fn Season.join(edit self) {
   id = @desk.id else return
   var night = @open_log().night
   joined = @others_on(night.evening, id).filter(other => @kept[other].night.offset == night.offset)
-  night.join(joined.flat_map(other => @kept[other].night.entries))
-  @set_night(night)
+  prove every other: Text { joined.has(other) == is_joined(before, other) }
+
+  entries = joined.flat_map(other => @kept[other].night.entries)
+  night.join(entries)
+  prove every other in joined {
+    every entry in @kept[other].night.entries { entries.has(entry) and night.holds(entry) }
+  }
+
   @kept.retain((other, _) => not joined.has(other))
+  @set_night(night)
 }
 
 spec fn is_joined(season: Season, id: Text) -> Bool {
