@@ -52,3 +52,32 @@ test "a line of a later evening may be the earlier, on a clock far to the east" 
 test "the other stars aren't checked this way" {
   expect jumps([on(27, ["SS Ard 22:00 A1V1B"]), on(28, ["SS Ard 22:00 E1V1F"])]).is_empty()
 }
+
+type Small = Int where 0 <= it <= 3
+type Tenths = Int where 0 <= it <= 12
+
+// One look that's alone in its log, on one of the days that are at the edges of the rule.
+data Lone { day: Small, is_late: Bool, tenths: Tenths, is_limit: Bool }
+type Lones = List<Lone> where it.size <= 6
+
+fn Lone.date(self) -> Int { [17, 18, 27, 28][@day] }
+
+fn Lone.order(self) -> Int {
+  2 * @day + if @is_late { 1 } else { 0 }
+}
+
+test "the jumps match a plain model" (others: Lones, last: Lone) {
+  nights = (others + [last]).map(it => {
+    sighting = if it.is_limit { Text("<E") } else { "E{it.tenths}V{12 - it.tenths}F" }
+    on(it.date(), ["R Luc {if it.is_late { "01:00" } else { "22:00" }} {sighting}"])
+  })
+
+  before = others.filter(it => not it.is_limit and it.order() < last.order())
+  latest = before.filter(it => before.all(other => other.order() <= it.order()))
+  is_jump = not last.is_limit and latest.any(it => {
+    days = last.date() - it.date()
+    days <= 10 and 2 * (last.tenths - it.tenths).abs() > 6 + days
+  })
+
+  expect jumps(nights).size == if is_jump { 1 } else { 0 }
+}
