@@ -1,11 +1,10 @@
 // Whatever the observer does, the page's nights match a plain model of them.
-import json
 import test_tabs { BrowserTab, css, open_tab }
 import ./rules/clock
 import ./rules/helpers { evening, night_of }
-import ./rules/night { Night }
-import ./rules/season { Log }
-import ./views/helpers as views { delete_night, log_lines, my_nights, open_night, set_evening }
+import ./views/helpers as views {
+  delete_night, log_lines, my_nights, open_night, set_evening, store_night,
+}
 
 with test_tabs
 
@@ -97,10 +96,6 @@ fn change_log(tab: BrowserTab, edit log: Plain, step: Step) {
   }
 }
 
-fn store_night(tab: BrowserTab, begun: Int, night: Night) {
-  tab.store_file("nights/{begun}", json.encode(Log { begun, night }).bytes)
-}
-
 fn shown(tab: BrowserTab) -> Plain {
   Plain {
     day: evening(tab.value("Evening of")).day,
@@ -173,6 +168,8 @@ test "300 nights of 20 entries are all listed and plotted, and can be worked on"
 
   tab.reload()
   expect tab.count(css("#curve .point")) == 1500
+  expect tab.texts(css("#months tbody .count")).sum(it => it.to_int() else panic("it's a count"))
+    == 1500
   expect my_nights(tab)[0].starts_with("27–28 October 2026: 20, ")
   open_night(tab, 0)
   log_lines(tab, ["R Luc 05:30 E12V0F"])

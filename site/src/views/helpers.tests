@@ -1,7 +1,8 @@
 import json
 import test_tabs { BrowserTab, css, open_tab, role, wait }
 import ../rules/chart { Star }
-import ../rules/season { Desk }
+import ../rules/night { Night }
+import ../rules/season { Desk, Log }
 
 // The tests' clock starts at 09:00 UTC on 1 March 2027, so this is the night of 28 February.
 pub fn open_new_night() -> BrowserTab {
@@ -34,6 +35,11 @@ pub fn log_night(tab: BrowserTab, day: Int, lines: [Str]) {
   tab.click("New night")
   set_evening(tab, "2027-02-{day.zero_pad(2)}")
   log_lines(tab, lines)
+}
+
+// Keeps a night without typing it, as another tab would.
+pub fn store_night(tab: BrowserTab, begun: Int, night: Night) {
+  tab.store_file("nights/{begun}", json.encode(Log { begun, night }).bytes)
 }
 
 // The name of the file that the open night is kept in.

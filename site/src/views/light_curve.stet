@@ -7,6 +7,7 @@ import ../rules/curve { Frame, Kind, Point, days_nearby }
 import ../rules/magnitude { Magnitude, in_tenths }
 import ../rules/report
 import ../shelf
+import ./month_table { MonthTable }
 import ./my_nights { ask_to_open }
 
 pub view LightCurve() {
@@ -51,6 +52,7 @@ pub view LightCurve() {
         "No night within {days_nearby} days of this one has reported {@star.title}."
       </p>
     }
+    if not @all_points.is_empty() { <MonthTable points={@all_points}/> }
   </section>
 }
 

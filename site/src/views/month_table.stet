@@ -1,0 +1,27 @@
+// A star's mean for each month, under its light curve.
+import fields
+import extra/data_table
+import ../rules/curve { Point }
+import ../rules/months
+
+data Line { month: Text, mean: Text, count: Int }
+Line is fields.Fields
+
+pub view MonthTable(points: [Point]) {
+  live columns = [
+    data_table.column("month", "Month", sortable: false, cell_class: "month"),
+    data_table.column("mean", "Mean", sortable: false, numeric: true, cell_class: "mean"),
+    data_table.column("count", "Lines", sortable: false, cell_class: "count"),
+  ]
+  live lines = months.rows_of(points)
+    .map(row => Line { month: row.name(), mean: row.mean_text(), count: row.count })
+
+  // The months are there to be compared, so they're all on one page.
+  live query = data_table.Query { page_size: @lines.size }
+  live table = data_table.table(@lines, line => line.month, @columns, @query)
+
+  <div id="months">
+    <h3>"By month"</h3>
+    <data_table.Table table={@table} label="By month" cards={false}/>
+  </div>
+}
