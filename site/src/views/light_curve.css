@@ -2,12 +2,14 @@ select { width: auto; }
 
 .plot { padding: 1.25rem 2rem 0.4rem 3rem; border-radius: 6px; background: var(--sky); text-align: center; }
 .plot span, .plot small { color: var(--muted-foreground); font-size: 0.75rem; }
-.field { position: relative; height: 17rem; margin-bottom: 1.8rem; }
+.field { position: relative; height: 17rem; margin-bottom: 4rem; }
 .level, .day, .level span, .day span, .point { position: absolute; }
 .level { inset-inline: 0; border-top: 1px solid #161f3d; }
 .level span { right: calc(100% + 0.6rem); translate: 0 -50%; }
 .day { inset-block: 0; border-left: 1px solid #161f3d; }
-.day span { top: calc(100% + 0.5rem); translate: -50% 0; }
+.day span { translate: -50% 0; line-height: 0.9rem; white-space: nowrap; }
+.day .date { top: calc(100% + 0.75rem); color: var(--foreground); }
+.day .julian { top: calc(100% + 2.75rem); }
 
 .shape { --ink: var(--star); box-sizing: border-box; width: 11px; height: 11px; min-width: 0; min-height: 0; padding: 0; }
 .shape.open { --ink: #fff; }
@@ -22,5 +24,5 @@ select { width: auto; }
 .key li { display: flex; align-items: center; gap: 0.4rem; margin: 0; color: var(--muted-foreground); font-size: 0.82rem; }
 
 @media (width < 44rem) {
-  .day:nth-child(even of .day) span { display: none; }
+  .day:nth-child(even of .day) .julian { display: none; }
 }

@@ -1,4 +1,5 @@
 // One star through all the kept nights.
+import time
 import widgets/toasts
 import ../logbook
 import ../rules/chart { Star }
@@ -65,8 +66,12 @@ view Plot(points: [Point], frame: Frame) {
         </div>
       }
       for i, noon in frame.across.marks() key i {
+        date = time.date(clock.moment_of(noon))
         <div class="day" style.left="{frame.across.place_of(noon)}%">
-          <span>{clock.julian_date(noon).units / 10_000}</span>
+          <span class="date">
+            "{date.day} {time.month_names[date.month - 1][..3]} "<br/>{date.year}
+          </span>
+          <span class="julian">{clock.julian_date(noon).units / 10_000}</span>
         </div>
       }
       for point in points key (point.night_id, point.line.looks[0].entry.id) {
@@ -82,7 +87,7 @@ view Plot(points: [Point], frame: Frame) {
         ></button>
       }
     </div>
-    <small>"Julian date"</small>
+    <small>"Date in UT, and Julian date"</small>
   </div>
 }
 

@@ -1,5 +1,5 @@
-import test_tabs { BrowserTab, css, open_tab, role, wait }
-import ./helpers { delete_night, log_lines, log_three_nights, set_evening }
+import test_tabs { BrowserTab, css, open_blank_tab, open_tab, role, wait }
+import ./helpers { delete_night, log_lines, log_night, log_three_nights, set_evening }
 
 with test_tabs
 
@@ -36,7 +36,7 @@ test "each line is a point of its own kind, later to the right and brighter upwa
   expect limit.x < first.x < second.x < last.x and second.y < first.y < last.y < limit.y
 
   // The last point is 11.8 at 2461464.4188.
-  expect tab.texts(css("#curve .day")) == ["2461457", "2461459", "2461461", "2461463", "2461465"]
+  expect tab.texts(css("#curve .julian")) == ["2461457", "2461459", "2461461", "2461463", "2461465"]
   expect tab.texts(css("#curve .level")) == ["11.0", "11.5", "12.0", "12.5", "13.0", "13.5"]
   field = tab.bounding_box(css("#curve .field"))
   expect ((last.x + last.width / 2.0 - field.x) - field.width * 7.4188 / 8.0).abs() < 1.0
@@ -85,4 +85,33 @@ test "only the chosen star is plotted, and never the example" {
   tab.type("Star to plot", "R Lucernae")
   expect points(tab).is_empty()
     and tab.is_visible("None of your nights has reported R Lucernae yet.")
+}
+
+test "a mark gives the date of its noon in UT, wherever the observer is" {
+  // Both are 22:00 UT on the 27th. Noon in UT is already the next day in Auckland.
+  (zone, time) = each(("UTC", "22:00"), ("Pacific/Auckland", "11:00"))
+  tab = open_blank_tab()
+  tab.set_time_zone(zone)
+  tab.visit("/")
+  log_night(tab, 27, ["R Luc {time} E5V7F"])
+  expect tab.texts(css("#curve .julian")) == ["2461464", "2461465"]
+  expect tab.texts(css("#curve .date")) == ["27 Feb 2027", "28 Feb 2027"]
+}
+
+test "on a phone every mark has its date, and no labels overlap" {
+  tab = open_tab("/")
+  for date in ["2026-05-20", "2027-02-27"] {
+    tab.click("New night")
+    set_evening(tab, date)
+    log_lines(tab, ["R Luc 22:00 E5V7F"])
+  }
+
+  for width in [320, 390] {
+    tab.resize(width, 800)
+    expect tab.texts(css("#curve .date"))
+      == ["20 May 2026", "30 Jul 2026", "9 Oct 2026", "19 Dec 2026", "28 Feb 2027"]
+    labels = tab.bounding_boxes(css("#curve .plot :is(span, small)"))
+    for i, label in labels { expect not labels[..i].any(other => other.overlaps(label)) }
+    expect not tab.overflows_horizontally(css("html"))
+  }
 }
