@@ -53,9 +53,14 @@ pub view MyNights(on.close) {
     aria-labelledby="nights-title"
     on.close={on.close()}
   >
-    <h2 id="nights-title">"My nights"</h2>
+    // "Close" is at the top, since a toast would cover it at the bottom.
+    <header>
+      <h2 id="nights-title">"My nights"</h2>
+      <button type="button" on.click={on.close()}>"Close"</button>
+    </header>
     <data_table.Table
       table={@table}
+      class="nights"
       label="Nights"
       empty="No nights are kept yet. Each of your own is kept from its first entry."
     >
@@ -64,8 +69,7 @@ pub view MyNights(on.close) {
         <Cell id={line.id} night={log.night} field={field} on.open={open(line.id)}/>
       }
     </data_table.Table>
-    if @table.page_count > 1 { <data_table.Footer table={@table}/> }
-    <footer><button type="button" on.click={on.close()}>"Close"</button></footer>
+    if @table.page_count > 1 { <data_table.Footer table={@table} class="pages"/> }
   </dialog.Dialog>
 }
 

@@ -1,7 +1,8 @@
-import test_tabs { BrowserTab, css, open_tab }
+import test_tabs { BrowserTab, css, open_tab, wait }
+import ../rules/helpers as rules { night_of }
 import ./helpers {
   delete_night, findings, log_lines, log_night, log_three_nights, my_nights, open_night, report_of,
-  stored_key,
+  store_night, stored_key,
 }
 
 with test_tabs
@@ -109,4 +110,35 @@ test "two tabs that each begin a night lose neither, and can't undo each other's
   log_night(second, 24, ["SS Ard 23:50 B5V5C", "SS Ard 00:30 B3V4C"])
   expect first.is_disabled("Undo")
   for tab in [first, second] { expect my_nights(tab) == three_nights[1..] }
+}
+
+fn is_in_sight(tab: BrowserTab, target: Str) -> Bool {
+  (box, dialog) = (tab.bounding_box(target), tab.bounding_box(css("#nights")))
+  max(dialog.y, 0.0) <= box.y and box.y + box.height <= min(dialog.y + dialog.height, 800.0)
+}
+
+test "with 30 nights, the heading and Close are in sight from the first row to the last" {
+  tab = open_tab("/")
+  tab.resize(each(1280, 390), 800)
+  for day in 1..=30 {
+    store_night(tab, day, night_of(["SS Ard 22:00 <F"], on: "2026-10-{day.zero_pad(2)}"))
+  }
+
+  tab.click("My nights")
+  wait(1s)
+  heading = css("#nights-title")
+  expect [heading, "Close", "30–31 October 2026", "Next page"].all(it => is_in_sight(tab, it))
+  expect not tab.overflows_horizontally(css("#nights .nights"))
+  expect not is_in_sight(tab, "6–7 October 2026")
+  tab.scroll_by(css("#nights .nights"), 0.0, 9000.0)
+  expect [heading, "Close", "6–7 October 2026"].all(it => is_in_sight(tab, it))
+  tab.click("Next page")
+  expect [heading, "Close", "1–2 October 2026"].all(it => is_in_sight(tab, it))
+
+  // A toast doesn't get in the way.
+  tab.click("Previous page")
+  tab.click("Delete 30–31 October 2026")
+  tab.click("Delete")
+  tab.click("Close")
+  expect tab.count(css("dialog")) == 0
 }
