@@ -71,3 +71,69 @@ Each of these was seen, and may be what you want.
    then loses the night.
 7. **A refused count of steps brings a stray warning.** Type `2.5` as the steps, and press "New night"
    or "Eyepiece". A notice says "This page has changed, and your text may not have been saved."
+
+## 9 January 2027, a second look, of 2bb5ab0
+
+Two more small bugs were found. The code hasn't changed since the review above, so its bugs stand.
+
+**Tried,** on the built page in Chromium:
+
+- 300 generated disagreements, each with a lookalike or reversed steps planted in it. The suspects
+  were just those of a separate model, and the button that mends each ended its disagreement. The
+  planted mistake came first in 276, and was a rival in 21. In 3, the eye's own error hid it.
+- About 200 generated nights in five time zones, with the right date or a usual slip. No right date
+  was questioned. Of 144 wrong ones, 117 were put right, 17 weren't caught, and 10 were offered
+  another wrong date.
+- A night saved by the page as built at 33120f7, a killed browser, a database that won't open, and
+  clearing the site's data while the page is open.
+- Odd text in lines and counts of steps, Undo by key, four other locales, and what's copied and
+  downloaded. 260 nights in 260 months, and the last pages of the log and of My nights.
+
+### Bugs
+
+The device is on UTC in both.
+
+**1. After the computer sleeps, tonight's looks can go into last night's log with no reminder.** At
+03:00 on 21 February 2027, begin a night and log `SS Ard 22:00 B5V5C`. Leave the page open, and let
+the computer sleep until 03:00 on the 22nd. Then fill in the new night's `SS Ard 23:10 C5V5D`, and
+add it about 20 seconds after waking.
+
+- Right: "This log is for 20–21 February 2027" shows on waking, as it does if the page is opened
+  afresh then. README.md ("An old log") promises it once a later night has begun, and after 12 hours
+  without an entry. Both hold here, and nothing else can catch this date.
+- The page: no reminder, before the entry or after it. The look goes out a day early, as a sure
+  `11.9` at 2027-02-20 23:10, with "Nothing is left to look at". When nothing was typed, the
+  reminder came 54 seconds after waking.
+- The sleep was imitated, since this machine can't sleep. The tab was frozen and woken, with its
+  clock put forward a day and its timers left where they were.
+
+**2. The log never says that a daytime look disagrees, even after "It was dark".** For 20 February
+2027, log `SS Ard 15:20 B5V5C`, `SS Ard 15:49 B5V5C` and `SS Ard 15:51 E5V5F`, and press "It was
+dark" for each.
+
+- Right: the log says "Disagrees" of all three. README.md says that when two lines conflict "the log
+  says so of all their entries", and that a look which was dark "counts like any other".
+- The page: the log says only "Daytime" of each. The check and the report are right, but after
+  "Report as uncertain", nothing in the log or the checks shows the conflict.
+
+### For the owner to decide
+
+Each of these was seen, and follows README.md's rules.
+
+1. **A mend can turn a doubt into a sure, wrong figure.** For 20 February 2027, log
+   `R Luc 22:00 E10V2F` (11.9) and `R Luc 22:05 E2V10F` (11.1). Either could be reversed, and the
+   forecast is 11.8. The only mend swaps the first, and leaves a sure `11.1` with no check. Rivals
+   are named, but have no button.
+2. **The date that's offered can be wrong too, and nothing says that another fits.** In Kathmandu on
+   19 July 2027, give the 15th's `U Lut 21:44 A6V4B`, `W Fus 23:46 B9V1C` and `R Luc 0:48 A6V4B` the
+   evening of the 14th. The page offers only the 13th, and then finds nothing in doubt.
+3. **A night that's kept in UT can be split at its noon.** In Sydney, noon UT is 23:00 in summer.
+   With the clock on UTC, `SS Ard 11:50 B5V5C` and, 20 minutes later, `SS Ard 12:10 E5V5F` are only
+   questioned as daytime. After "It was dark", both go out as sure, in the wrong order, and the
+   first is a day late.
+4. **A winter evening on a twelve-hour clock isn't questioned before 7.** `SS Ard 6:50 B5V5C`,
+   meaning 18:50 and typed after that morning, goes out twelve hours late with no check.
+5. **Practice in the eyepiece can go out as real.** An empty log says "Press Eyepiece under a chart
+   to practice". An entry made from that invented sky is in the night's report, with no label.
+6. **An estimate is rounded twice.** `SS Ard 02:00 A7V4B` is 10.545, which is logged as 10.55 and
+   reported as `10.6`. By hand, the nearest tenth is 10.5.
