@@ -1,5 +1,5 @@
-import test_tabs { css, open_tab, wait }
-import ./helpers { findings, log_limit, log_lines, open_new_night, rows, set_evening }
+import test_tabs { BrowserTab, css, open_tab, wait }
+import ./helpers { findings, log_limit, log_lines, open_new_night, report_of, rows, set_evening }
 
 with test_tabs
 
@@ -182,4 +182,53 @@ test "a look that was dark questions a date that puts it in the future" {
   expect findings(tab) == ["Is the date right?", "R Luc at 15:30 is in daytime"]
   tab.click("Move to 28 February – 1 March 2027")
   expect findings(tab).is_empty()
+}
+
+test "a time that's mended the next morning still shows up the morning's date" {
+  // It's then 14:00 on 1 March.
+  tab = open_tab("/")
+  wait(5h)
+  tab.click("New night")
+  set_evening(tab, "2027-03-01")
+  log_lines(tab, ["SS Ard 12:30 B5V5C"])
+  wait(each(0h, 19h))
+  tab.click("Make it 00:30")
+  expect tab.is_disabled("Download") and tab.has_text(css(".paper"), "date is in doubt")
+  expect findings(tab) == ["Is the date right?"] and not tab.is_visible("The date is right")
+  tab.click("Move to 28 February – 1 March 2027")
+  expect findings(tab).is_empty() and report_of(tab).contains("2027-03-01 00:30  11.2 ")
+}
+
+fn correct_time(tab: BrowserTab, from: Str, to: Str) {
+  tab.click("Correct SS Ard at {from}")
+  tab.type(css("#corrected-time"), to)
+  tab.click("Save")
+}
+
+test "a time that's corrected 45 days later doesn't put a right date in doubt" {
+  first = open_new_night()
+  log_lines(first, ["SS Ard 22:00 <E"])
+  first.close()
+  wait(45 * 24h)
+  tab = open_tab("/")
+  correct_time(tab, "22:00", "22:10")
+  expect findings(tab).is_empty() and not tab.has_text(css(".paper"), "doubt")
+  expect report_of(tab).contains("2027-02-28 22:10  <12.8 ")
+}
+
+test "a look from over ten minutes after an entry was typed needs an entry of its own" {
+  // The entry is typed at 22:00, and corrected at 23:55.
+  tab = open_tab("/")
+  wait(13h)
+  tab.click("New night")
+  log_lines(tab, ["SS Ard 21:50 B5V5C"])
+  wait(115m)
+  correct_time(tab, "21:50", "22:10")
+  expect findings(tab).is_empty() and rows(tab) == ["22:10 11.2 1 BC"]
+  correct_time(tab, "22:10", "22:11")
+  expect tab.has_text(css(".paper"), "Left out: 1 of 1") and tab.is_disabled("Download")
+  expect tab.has_text(css(".finding"), "a later look has to be added as a new entry")
+  tab.click("Remove SS Ard at 22:11")
+  log_lines(tab, ["SS Ard 22:11 B5V5C"])
+  expect findings(tab).is_empty() and rows(tab) == ["22:11 11.2 1 BC"]
 }
