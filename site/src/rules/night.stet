@@ -67,6 +67,8 @@ pub fn Night.correct(edit self, id: Int, seen: Observation, now: Instant) -> Boo
     any entry in @entries { entry.seen == seen and not entry.is_set_aside }
   }
 
+  claim keeps_typing_times(old self, self)
+
   // An entry in the future only leaves it for a time that had come when the entry was written down.
   claim if (old self).entry(id) is some(before)
       and (old self).is_in_future(before)
@@ -94,6 +96,7 @@ pub fn Night.correct(edit self, id: Int, seen: Observation, now: Instant) -> Boo
 
 pub fn Night.set_aside(edit self, id: Int, is_set_aside: Bool) {
   claim keeps_others(old self, self, id)
+  claim keeps_typing_times(old self, self)
   claim @entries.map(entry => entry.seen) == (old @entries).map(entry => entry.seen)
   claim if @entry(id) is some(entry) { entry.is_set_aside == is_set_aside }
 
@@ -165,6 +168,13 @@ spec fn has_no_line_twice(entries: [Entry]) -> Bool {
 spec fn keeps_others(before: Night, after: Night, id: Int) -> Bool {
   after.entries.filter(entry => entry.id != id) == before.entries.filter(entry => entry.id != id)
     and (after.evening, after.offset) == (before.evening, before.offset)
+}
+
+// Every entry was there before, and still counts as typed when it first was.
+spec fn keeps_typing_times(before: Night, after: Night) -> Bool {
+  every entry in after.entries {
+    any it in before.entries { it.id == entry.id and it.typed_at == entry.typed_at }
+  }
 }
 
 pub fn Night.entry(self, id: Int) -> Entry? { @entries.first_where(entry => entry.id == id) }

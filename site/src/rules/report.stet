@@ -4,7 +4,7 @@ import ./checks
 import ./clock { minutes_after_noon }
 import ./forecast
 import ./magnitude
-import ./night { Entry, Night, Zone }
+import ./night { Entry, Night, Observation, Zone }
 import ./seam
 import ./series { Series, are_repeats, is_drawn_from, look_at, series_of }
 
@@ -115,6 +115,29 @@ pub proof fn estimates_at_odds_never_go_out_as_sure(
   prove if its_line.looks == line.looks { not line.agrees() }
   prove if its_line.looks != line.looks { not seam.agrees_across(line, all_series) }
   prove not line.is_sure()
+}
+
+// No correction gets a look reported that's timed over ten minutes after its entry was first typed.
+pub proof fn no_correction_reports_a_later_look(
+  night: Night,
+  id: Int,
+  seen: Observation,
+  now: clock.Instant,
+) {
+  spec corrected = after_correcting(night, id, seen, now)
+  claim every line in lines_of(corrected) {
+    every look in line.looks {
+      any first in night.entries {
+        first.id == look.entry.id and look.instant - first.typed_at <= 10
+      }
+    }
+  }
+}
+
+spec fn after_correcting(night: Night, id: Int, seen: Observation, now: clock.Instant) -> Night {
+  var corrected = night
+  _ = corrected.correct(id, seen, now)
+  corrected
 }
 
 pub fn write(night: Night, zone: Zone, observer: Str, is_example: Bool) -> Text {
