@@ -93,8 +93,7 @@ pub fn add(observations: [Observation]) {
 }
 
 pub fn correct(id: Int, seen: Observation) {
-  now = device.now()
-  if not change(it => it.correct(id, seen, now)) {
+  if not change(it => it.correct(id, seen)) {
     toasts.show("That line is already in the log, but it's set aside.", kind: :error)
   }
 }

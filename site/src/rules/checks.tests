@@ -20,7 +20,7 @@ test "a disagreement that was overruled returns when its series changes" {
   var night = night_of(["R Luc 22:00 D4V7E", "R Luc 22:03 C3V7E"])
   overrule_all(edit night)
   expect open_findings(night, one_clock).is_empty()
-  expect night.correct(2, notebook.parse_line("R Luc 22:03 C2V8E"), next_noon())
+  expect night.correct(2, notebook.parse_line("R Luc 22:03 C2V8E"))
   expect open_findings(night, one_clock) is [:disagreement(_)]
 }
 
@@ -164,7 +164,7 @@ test "a check across the end of a series returns just when its pair changes" {
   expect disagreeing_ids(night).is_empty()
 
   var corrected = copy night
-  expect corrected.correct(2, notebook.parse_line("SS Ard 22:28 B5V5C"), next_noon())
+  expect corrected.correct(2, notebook.parse_line("SS Ard 22:28 B5V5C"))
   expect disagreeing_ids(corrected) == [[2, 3]]
   night.add(notebook.parse_line("SS Ard 22:36 E6V4F"), next_noon())
   expect disagreeing_ids(night) == [[2, 5]]

@@ -13,7 +13,7 @@ pub data Observation { star: Star, time: ClockTime, sighting: Sighting }
 pub fn Observation.name(self) -> Text { "{@star.short} at {clock.time_text(@time)}" }
 
 // `typed_at` is kept because nothing can be seen after it's been written down. That still catches
-// a wrong date when the night is opened days later.
+// a wrong date when the night is opened, or the entry is corrected, days later.
 pub data Entry { id: Int, seen: Observation, typed_at: Instant, is_set_aside: Bool = false }
 
 pub type Night {
@@ -56,10 +56,11 @@ pub fn Night.add(edit self, seen: Observation, now: Instant) {
 
 // Each of these does nothing if the entry has gone, as when another tab removed it. A correction is
 // refused, and gives false, if another entry has that line and is set aside.
-pub fn Night.correct(edit self, id: Int, seen: Observation, now: Instant) -> Bool {
+pub fn Night.correct(edit self, id: Int, seen: Observation) -> Bool {
   claim result == every it in old @entries { it.id == id or it.seen != seen or not it.is_set_aside }
   claim result or identical(self, old self)
   claim keeps_others(old self, self, id)
+  claim keeps_typing_times(old self, self)
   claim if (old self).entry(id) is not none { @has(seen) }
 
   // An entry is never given up for one that's set aside.
@@ -67,12 +68,8 @@ pub fn Night.correct(edit self, id: Int, seen: Observation, now: Instant) -> Boo
     any entry in @entries { entry.seen == seen and not entry.is_set_aside }
   }
 
-  claim keeps_typing_times(old self, self)
-
-  // An entry in the future only leaves it for a time that had come when the entry was written down.
-  claim if (old self).entry(id) is some(before)
-      and (old self).is_in_future(before)
-      and @entry(id) is some(after) {
+  // The entry is in the future just when its new time hadn't come when it was first written down.
+  claim if (old self).entry(id) is some(before) and @entry(id) is some(after) {
     @is_in_future(after) == (@instant_of(after) - before.typed_at > 10)
   }
 
@@ -83,11 +80,6 @@ pub fn Night.correct(edit self, id: Int, seen: Observation, now: Instant) -> Boo
   if @entries[at].seen != seen and @has(seen) {
     @remove(id)
     return true
-  }
-
-  // A new time may be a later look's. But an entry in the future is the evidence of a wrong date.
-  if @entries[at].seen.time != seen.time and not @is_in_future(@entries[at]) {
-    @entries[at].typed_at = now
   }
 
   @entries[at].seen = seen

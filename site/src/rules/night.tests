@@ -11,7 +11,7 @@ test "an id isn't used again, so a late correction can't reach another entry" {
   night.remove(2)
   night.add(parse_line("W Fus 01:00 <F"), next_noon())
   before = copy night
-  expect night.correct(2, parse_line("R Luc 23:00 <E"), next_noon())
+  expect night.correct(2, parse_line("R Luc 23:00 <E"))
   night.set_aside(2, true)
   night.remove(2)
   expect night == before
@@ -23,18 +23,18 @@ test "an entry is in the future if it was typed more than ten minutes before it 
   expect night.entries.map(entry => night.is_in_future(entry)) == [false, false, true]
 }
 
-test "only a new time makes an entry count as typed again" {
+test "no correction makes an entry count as typed again" {
   var night = night_of(["R Luc 02:00 <F"], typed_at: next_noon() - 9 * 60)
-  expect night.correct(1, parse_line("R Luc 02:00 <E"), next_noon())
+  expect night.correct(1, parse_line("R Luc 02:00 <E"))
   expect night.entries[0].typed_at == next_noon() - 9 * 60
-  expect night.correct(1, parse_line("R Luc 05:05 <E"), next_noon())
-  expect not night.is_in_future(night.entries[0])
+  expect night.correct(1, parse_line("R Luc 05:05 <E"))
+  expect night.entries[0].typed_at == next_noon() - 9 * 60 and night.is_in_future(night.entries[0])
 }
 
 test "an entry stays in the future until it has a time that had come when it was typed" {
   var night = night_of(["R Luc 05:00 <F"], typed_at: next_noon() - 9 * 60)
   for (line, is_in_future) in [("05:00 <E", true), ("05:05 <E", true), ("02:00 <E", false)] {
-    expect night.correct(1, parse_line("R Luc {line}"), next_noon())
+    expect night.correct(1, parse_line("R Luc {line}"))
     expect night.is_in_future(night.entries[0]) == is_in_future
   }
 }
@@ -42,14 +42,14 @@ test "an entry stays in the future until it has a time that had come when it was
 test "neither adding nor correcting can put a line in the log twice" {
   var night = night_of(["R Luc 22:00 D3V2B", "R Luc 22:00 B2V3D", "R Luc 22:00 B2V3D"])
   expect night.entries.size == 2
-  expect night.correct(1, parse_line("R Luc 22:00 B2V3D"), next_noon())
+  expect night.correct(1, parse_line("R Luc 22:00 B2V3D"))
   expect night.entries.map(entry => entry.id) == [2]
 }
 
 test "correcting an entry that's set aside doesn't put it back" {
   var night = night_of(["R Luc 22:00 B3V2D"])
   night.set_aside(1, true)
-  expect night.correct(1, parse_line("R Luc 22:05 B2V3D"), next_noon())
+  expect night.correct(1, parse_line("R Luc 22:05 B2V3D"))
   expect night.entries[0].is_set_aside and night.entries[0].seen.time == 22 * 60 + 5
 }
 

@@ -118,13 +118,8 @@ pub proof fn estimates_at_odds_never_go_out_as_sure(
 }
 
 // No correction gets a look reported that's timed over ten minutes after its entry was first typed.
-pub proof fn no_correction_reports_a_later_look(
-  night: Night,
-  id: Int,
-  seen: Observation,
-  now: clock.Instant,
-) {
-  spec corrected = after_correcting(night, id, seen, now)
+pub proof fn no_correction_reports_a_later_look(night: Night, id: Int, seen: Observation) {
+  spec corrected = after_correcting(night, id, seen)
   claim every line in lines_of(corrected) {
     every look in line.looks {
       any first in night.entries {
@@ -134,9 +129,9 @@ pub proof fn no_correction_reports_a_later_look(
   }
 }
 
-spec fn after_correcting(night: Night, id: Int, seen: Observation, now: clock.Instant) -> Night {
+spec fn after_correcting(night: Night, id: Int, seen: Observation) -> Night {
   var corrected = night
-  _ = corrected.correct(id, seen, now)
+  _ = corrected.correct(id, seen)
   corrected
 }
 

@@ -90,7 +90,9 @@ fn date_explanation(doubt: DateDoubt) -> Text {
       }
 
       "{which} would have been typed before happening, and can't be reported. A night takes the "
-        + "date of its evening, even after midnight. If the date is right, check the times and your clock."
+        + "date of its evening, even after midnight. If the date is right, check the times and your clock. "
+        + "Correcting an entry doesn't change when it was typed, so a later look has to be added as a new "
+        + "entry, once you've removed the old one."
     }
     :long_ago(days) => "This night was {days.with_commas()} days before you typed it up."
     :forecast => "Your results miss the forecasts for this night, but fit those for another. "
