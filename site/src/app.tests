@@ -412,6 +412,41 @@ test "there's no reminder once something has been added in this sitting" {
   expect not tab.is_visible("start a new night")
 }
 
+type Move = click | key | click_in_dialog | key_in_dialog | add_by_click | add_by_key | look_back
+
+test "a reminder doesn't wait for a timer, but shows at the first thing that's done once it's due" {
+  (has_entry, is_due) = (each(false, true), each(false, true))
+  move = Move.all[each(0..Move.all.size)]
+
+  // As after a sleep, the page's timer is far off at 17:00, when the next night begins.
+  tab = open_tab("/")
+  wait(50s)
+  tab.click("New night")
+  if has_entry { log_lines(tab, ["SS Ard 22:00 B5V5C"]) }
+  if move is :click_in_dialog | :key_in_dialog { tab.click("Type several lines") }
+  if move is :add_by_click | :add_by_key {
+    tab.click("Not seen")
+    tab.type("Faintest neighbor seen", "F 12.1")
+    tab.type("Local time", "23:10")
+  }
+
+  if move == :look_back { tab.hide() }
+  wait(8h - 50s + (if is_due { 10s } else { -10s }))
+  match move {
+    :click => tab.click("Local time")
+    :click_in_dialog => tab.click("One observation on each line")
+    :key | :key_in_dialog => tab.press("a")
+    :add_by_click => tab.click("Add to the log")
+    :add_by_key => tab.press("enter")
+    :look_back => tab.show()
+  }
+
+  for pause in [100ms, 5s] {
+    wait(pause)
+    expect tab.is_visible("start a new night") == is_due
+  }
+}
+
 test "two tabs that add to one night lose none of each other's entries" {
   first = open_new_night()
   second = open_tab("/")
