@@ -6,7 +6,6 @@ import widgets/dialog
 import widgets/shortcuts
 import widgets/toasts
 import widgets/tooltips
-import ./device
 import ./logbook
 import ./rules/clock
 import ./shelf
@@ -138,16 +137,7 @@ view Introduction() {
 
 // Someone who comes back another night could easily type into the last one's log.
 view OldLogNotice() {
-  var now = device.now()
-
-  task keep_time {
-    loop {
-      await sleep(1m)
-      @now = device.now()
-    }
-  }
-
-  if logbook.current.is_left_over(device.latest_evening(@now), @now) {
+  if logbook.is_left_over {
     <p class="introduction reminder">
       "This log is for {clock.night_text(logbook.current.evening)}. If you've been out again since, "
       <button class="link" on.click={ask_for_new_night()}>"start a new night"</button>

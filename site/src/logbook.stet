@@ -4,7 +4,7 @@ import storage
 import widgets/toasts
 import ./device
 import ./rules/checks { Finding }
-import ./rules/clock { Evening, Offset }
+import ./rules/clock { Evening, Instant, Offset }
 import ./rules/curve
 import ./rules/dates
 import ./rules/example { example_night }
@@ -31,6 +31,46 @@ pub live observer = @saved_observer.value
 // The example's own entries were all typed on its night, so any others are the observer's.
 pub live has_practice_entries =
   @is_example and @current.entries.any(entry => entry.typed_at != example.typed_at())
+
+// What the device's clock said when it was last read.
+var last_read = device.now()
+
+// The log just after an entry that was made before a due reminder could show, and would hide it.
+var unwarned: Night? = none
+
+pub live is_left_over = is_left_over_at(@last_read) or @unwarned == @current
+
+fn is_left_over_at(now: Instant) -> Bool { @current.is_left_over(device.latest_evening(now), now) }
+
+task read_clock_each_minute {
+  run while not @is_example
+
+  loop {
+    @last_read = device.now()
+    await sleep(1m)
+  }
+}
+
+// Timers stand still while the computer sleeps, so the clock is also read at any sign of someone.
+task read_clock_on_return {
+  loop {
+    await Window.wait_for(["visibilitychange", "focus", "click"])
+    await read_clock_after_press()
+  }
+}
+
+// A key that's pressed in a dialog never reaches the window, but this hears it.
+task read_clock_on_key {
+  loop {
+    if await Window.wait_for_input(false) { await read_clock_after_press() }
+  }
+}
+
+// The press acts first, so that `add` can tell whether the reminder was there to be seen.
+fn read_clock_after_press() {
+  await sleep(0ms)
+  @last_read = device.now()
+}
 
 // A night that's on the device's clock stays on it, which matters if summer time lies between. It
 // isn't on that clock if the device has gone to another zone since.
@@ -89,7 +129,9 @@ pub fn set_offset(offset: Offset) {
 
 pub fn add(observations: [Observation]) {
   now = device.now()
+  is_unwarned = is_left_over_at(now) and not @is_left_over
   change(it => for seen in observations { it.add(seen, now) })
+  if is_unwarned { @unwarned = @current }
 }
 
 pub fn correct(id: Int, seen: Observation) {

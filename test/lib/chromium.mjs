@@ -20,7 +20,8 @@ function serve(request, response) {
 export async function withPage(start, steps) {
   const server = http.createServer(serve).listen(0, "127.0.0.1");
   const profile = fs.mkdtempSync(path.join(os.tmpdir(), "night-report-"));
-  const flags = ["--headless", "--remote-debugging-pipe", `--user-data-dir=${profile}`];
+  const flags = ["--headless", "--remote-debugging-pipe", "--window-size=1280,1000"];
+  flags.push(`--user-data-dir=${profile}`);
 
   // Chromium won't start as root with its sandbox on.
   if (process.getuid() === 0) flags.push("--no-sandbox");
