@@ -2,7 +2,8 @@ import test_tabs { BrowserTab, css, open_blank_tab, open_tab, wait }
 import ./rules/forecast
 import ./rules/helpers { evening }
 import ./views/helpers as views {
-  findings, log_limit, log_lines, open_new_night, set_evening, stored_key,
+  delete_night, findings, log_limit, log_lines, open_new_night, open_night, report_of, set_evening,
+  stored_key,
 }
 
 with test_tabs
@@ -79,6 +80,34 @@ test "a chosen clock is kept even after a date on which the device shares it" {
   set_evening(tab, "2026-01-08")
   set_evening(tab, "2026-07-08")
   expect tab.value("Your clock") == "0"
+}
+
+test "a chosen clock is carried to a new log, but not from the example" {
+  tab = open_in("Europe/Paris")
+  tab.click("New night")
+  tab.type("Your clock", "UTC")
+  set_evening(tab, "2027-02-27")
+  log_lines(tab, ["SS Ard 22:00 B5V5C"])
+  tab.reload()
+  tab.click("New night")
+  log_lines(tab, ["SS Ard 22:00 B5V5C"])
+  expect report_of(tab).contains("28 February – 1 March 2027, clock on UTC\n")
+  expect report_of(tab).contains("2461465.4167  2027-02-28 22:00")
+
+  delete_night(tab, 0)
+  expect tab.count(css("#log .time")) == 0 and tab.value("Your clock") == "0"
+  set_evening(tab, "2026-07-01")
+  expect tab.value("Your clock") == "0"
+  tab.type("Your clock", "UTC+2")
+  tab.click("New night")
+  expect tab.value("Your clock") == "60"
+
+  tab.click("open the example night")
+  tab.type("Your clock", "UTC+9")
+  tab.click("New night")
+  expect tab.value("Your clock") == "60"
+  open_night(tab, 0)
+  expect report_of(tab).contains("27–28 February 2027, clock on UTC\n")
 }
 
 test "an old clock that no zone has today is shown" {
