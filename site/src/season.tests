@@ -19,8 +19,9 @@ fn Model.listed(self) -> List<Int> {
   kept.sorted_by(i => (-@logs[i].day, -i))
 }
 
+// The device is on UTC, so any other clock was chosen, and a new log starts with it.
 fn Model.begin(edit self) {
-  @logs.push(Plain { day: 28 })
+  @logs.push(Plain { day: 28, offset: @open.map(at => @logs[at].offset) else 0 })
   @open = @logs.size - 1
 }
 

@@ -31,7 +31,9 @@ pub type Night {
 
 pub Night is Json
 
-pub fn Night.new(evening: Evening, offset: Offset) -> Night { Night { evening, offset } }
+pub fn Night.new(evening: Evening, offset: Offset, is_clock_chosen: Bool = false) -> Night {
+  Night { evening, offset, is_clock_chosen }
+}
 
 // The offsets that the observer's clock has on other evenings, which summer time may change. On an
 // evening that isn't listed, it's the same as on the night's own.

@@ -56,11 +56,21 @@ pub fn Season.set_night(edit self, night: Night) {
   }
 }
 
-// Nothing of the night that was open is carried into the new one.
+// Opens an empty log. `offset` is the device's on that evening.
 pub fn Season.begin(edit self, id: Text, evening: Evening, offset: Offset) {
+  spec left = old @open_log().night
   require not @kept.has(id)
   claim identical(@kept, old @kept)
-  claim @desk.id == id and @open_log().night == Night(evening, offset)
+  claim @desk.id == id
+
+  // It takes a clock that was chosen, unless that was in the example, and nothing else.
+  claim @open_log().night
+    == if left.is_clock_chosen and not old @is_example() {
+      Night(evening, left.offset, is_clock_chosen: true)
+    } else {
+      Night(evening, offset)
+    }
+
   claim every _, log in @kept { log.begun < @open_log().begun }
 
   begun = (@kept.map((_, log) => log.begun).max() else 0) + 1
