@@ -110,8 +110,9 @@ pub fn open_night(id: Text) { shelf.change(season => season.open(id)) }
 
 pub fn delete_night(id: Text) {
   shelf.change(season => {
-    season.delete(id)
+    // The empty log is begun first, since it takes after the night that's open.
     if season.desk.id == id { begin_empty_log(edit season) }
+    season.delete(id)
   })
 }
 

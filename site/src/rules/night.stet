@@ -35,6 +35,9 @@ pub fn Night.new(evening: Evening, offset: Offset, is_clock_chosen: Bool = false
   Night { evening, offset, is_clock_chosen }
 }
 
+// A log with this one's heading, and nothing in it.
+pub fn Night.emptied(self) -> Night { Night { ..self, entries: [], accepted: [], next_id: 1 } }
+
 // The offsets that the observer's clock has on other evenings, which summer time may change. On an
 // evening that isn't listed, it's the same as on the night's own.
 pub data Zone { offsets: Map<Evening, Offset> = Map() }

@@ -74,7 +74,13 @@ pub fn Season.begin(edit self, id: Text, evening: Evening, offset: Offset) {
   claim every _, log in @kept { log.begun < @open_log().begun }
 
   begun = (@kept.map((_, log) => log.begun).max() else 0) + 1
-  @desk = Desk { id, log: Log { begun, night: Night(evening, offset) } }
+  var night = @open_log().night.emptied()
+  night.evening = evening
+  if @is_example() or not night.is_clock_chosen {
+    (night.offset, night.is_clock_chosen) = (offset, false)
+  }
+
+  @desk = Desk { id, log: Log { begun, night } }
 }
 
 pub fn Season.show_example(edit self, example: Night) {
@@ -95,7 +101,7 @@ pub fn Season.open(edit self, id: Text) {
 
   if @desk.id == id { return }
   log = @kept.get(id) else return
-  @desk = Desk { id, log: Log { ..log, night: Night(log.night.evening, log.night.offset) } }
+  @desk = Desk { id, log: Log { ..log, night: log.night.emptied() } }
 }
 
 pub fn Season.delete(edit self, id: Text) {
