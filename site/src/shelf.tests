@@ -1,6 +1,6 @@
 import test_tabs { BrowserTab, css, open_blank_tab, open_tab }
 import ./views/helpers {
-  findings, log_lines, log_night, my_nights, open_new_night, report_of, stored_key,
+  findings, log_lines, log_night, my_nights, open_new_night, open_night, report_of, stored_key,
 }
 
 with test_tabs
@@ -84,6 +84,51 @@ test "an empty log that the old page saved keeps its date and clock" {
   tab = open_with_old(`{"night":{"evening":"2027-02-20","offset":60},"is_example":false}`)
   tab.reload()
   expect tab.value("Evening of") == "2027-02-20" and tab.value("Your clock") == "60"
+}
+
+// The page that had one name for all nights saved each like this.
+fn shared_name_log(day: Int) -> Text {
+  `{"begun":1,"night":{"evening":"2027-02-DAY","offset":0,"is_clock_chosen":false,"entries":[`.replace(
+    "DAY",
+    "{day}",
+  )
+    + `{"id":1,"seen":{"star":"ss_ardeae","time":1320,"sighting":{"fainter_than":"e"}},`
+    + `"typed_at":30064860,"is_set_aside":false}],"accepted":[],"next_id":2}}`
+}
+
+fn shared_name_report(day: Int, name: Str) -> Text {
+  """
+    LAMPLIGHTERS' VARIABLE STAR ASSOCIATION
+    Observer  {name}
+    Night     {day}–{day + 1} February 2027, clock on UTC
+
+    Star    Julian date   UT                Mag    N  Neighbors  Remarks
+    SS Ard  {2_461_437 + day}.4167  2027-02-{day} 22:00  <12.8  1  E          not seen
+
+    < fainter than    : uncertain    N looks behind the figure
+
+    """
+}
+
+test "nights that were saved under one shared name each keep it, until it's changed there" {
+  (typed, reported) = each(("Ben", "Ben"), ("", "(not given)"))
+  tab = open_tab("/")
+  tab.store(:local, "observer", `"Ada"`)
+  for day in [20, 21] { tab.store_file("nights/{day}", shared_name_log(day).bytes) }
+
+  tab.reload()
+  for (row, day) in [(1, 20), (0, 21)] {
+    open_night(tab, row)
+    expect report_of(tab) == shared_name_report(day, "Ada")
+  }
+
+  tab.type("Observer", typed)
+  tab.reload()
+  expect report_of(tab) == shared_name_report(21, reported)
+  open_night(tab, 1)
+  expect report_of(tab) == shared_name_report(20, "Ada")
+  tab.click("New night")
+  expect tab.value("Observer") == "Ada"
 }
 
 test "a new night asks nothing, and leaves the last one saved" {
