@@ -8,11 +8,15 @@ import ./views/helpers as views {
 
 with test_tabs
 
-// A log is known by its day in February, its clock and its entries' times.
-data Plain { day: Int, offset: Int = 0, times: List<Text> = [] }
+// A log is known by its day in February, its clock, its entries' times and its report's observer.
+data Plain { day: Int, offset: Int = 0, times: List<Text> = [], name: Text = "(not given)" }
 
 // The logs are in the order that they were begun. None is open while the example is.
-data Model { logs: List<Plain>, open: Int? }
+data Model { logs: List<Plain>, open: Int?, example_name: Text = "" }
+
+fn Model.name(self) -> Text {
+  if @open is some(at) { @logs[at].name } else { @example_name }
+}
 
 fn Model.listed(self) -> List<Int> {
   kept = List.filled_by(@logs.size, i => i).filter(i => not @logs[i].times.is_empty())
@@ -21,7 +25,7 @@ fn Model.listed(self) -> List<Int> {
 
 // The device is on UTC, so any other clock was chosen, and a new log starts with it.
 fn Model.begin(edit self) {
-  @logs.push(Plain { day: 28, offset: @open.map(at => @logs[at].offset) else 0 })
+  @logs.push(Plain { day: 28, offset: @open.map(at => @logs[at].offset) else 0, name: @name() })
   @open = @logs.size - 1
 }
 
@@ -32,6 +36,7 @@ type Step =
   | remove
   | move
   | set_clock
+  | rename
   | new_night
   | example
   | open(Row)
@@ -59,6 +64,11 @@ fn take_step(tab: BrowserTab, edit model: Model, step: Step) {
       delete_night(tab, row)
       model.logs[at].times = []
       if model.open == at { model.begin() }
+    }
+    :rename => {
+      name = Text(if model.name() == "Ada" { "Ben" } else { "Ada" })
+      tab.type("Observer", name)
+      if model.open is some(at) { model.logs[at].name = name } else { model.example_name = name }
     }
     :join => {
       at = model.open else return
@@ -102,7 +112,14 @@ fn shown(tab: BrowserTab) -> Plain {
     day: evening(tab.value("Evening of")).day,
     offset: tab.value("Your clock").to_int() else panic("an offset is a number"),
     times: tab.texts(css("#log .time")),
+    name: reported_name(tab),
   }
+}
+
+fn reported_name(tab: BrowserTab) -> Text {
+  report = tab.texts(css(".paper"))[0]
+  rest = report.cut_text("Observer ").1 else panic("a report names its observer")
+  rest.cut_text(" Night ").0
 }
 
 test "each night is just what was done to it, and the example is never among them" (steps: Steps) {
@@ -122,26 +139,32 @@ test "each night is just what was done to it, and the example is never among the
     open: 1,
   }
 
-  var history = List<Model>()
+  // Names that are typed one after another are a single step for Undo.
+  var history = List<Model>(), is_naming = false
   for step in steps {
     if step == :undo {
       model = history.pop() else continue
       tab.click("Undo")
+      is_naming = false
     } else {
       before = copy model
       take_step(tab, edit model, step)
-      if model != before { history.push(before) }
+      if model != before {
+        if not (is_naming and step == :rename) { history.push(before) }
+        is_naming = step == :rename
+      }
     }
 
     // The example is opened over an empty log, and is given a practice entry.
     if step == :example {
       history.push(model)
-      model.open = none
+      (model.open, model.example_name) = (none, model.name())
       tab.click("open the example night")
       history.push(model)
       log_lines(tab, ["SS Ard 04:00 <F"])
     }
 
+    expect reported_name(tab) == model.name()
     if model.open is some(at) { expect shown(tab) == model.logs[at] }
   }
 
