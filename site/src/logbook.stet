@@ -1,6 +1,5 @@
 // The night that's being typed up, and the changes that can be made to it. Each can be undone.
 import page
-import storage
 import widgets/toasts
 import ./device
 import ./rules/checks { Finding }
@@ -13,7 +12,6 @@ import ./rules/night { Night, Observation, Zone }
 import ./rules/season { Season }
 import ./shelf
 
-live saved_observer = storage.slot("observer", Text(""))
 live slow_points = curve.points_of(shelf.season, jump.slow_star)
 
 // This is none for the example.
@@ -26,7 +24,7 @@ pub live findings =
   @own_findings + checks.across_nights(@current, @open_id, shelf.season, @slow_points)
 
 pub live is_example = shelf.season.is_example()
-pub live observer = @saved_observer.value
+pub live observer = @current.observer else shelf.shared_name
 
 // The example's own entries were all typed on its night, so any others are the observer's.
 pub live has_practice_entries =
@@ -152,4 +150,7 @@ pub fn overrule(finding: Finding) {
   change(it => it.accepted.push(copy key))
 }
 
-pub fn set_observer(name: Text) { @saved_observer.set(name) }
+pub fn set_observer(name: Text) {
+  named = @current.observed_by(name)
+  shelf.change(is_typing: true, season => season.set_night(named))
+}

@@ -12,6 +12,9 @@ import ./rules/season { Log, Season, example_desk }
 
 var history = undo.History<Season>.new(max_steps: 200)
 
+// Whether the latest step is one of typing, which more typing adds to.
+var is_step_typed = false
+
 // Undoing after another tab's change would erase that change.
 live records = storage.records<Log>("nights", on.outside_change: @history.clear())
 live desk = storage.slot("desk", example_desk(example_night()), on.outside_change: @history.clear())
@@ -21,6 +24,11 @@ data Saved { night: Night, is_example: Bool }
 Saved is Json
 
 live only_night = storage.slot("night", Saved { night: example_night(), is_example: true })
+
+// The page used to save one name for all nights. It stands for any night that has none of its own,
+// so it must never be changed.
+live only_name = storage.slot("observer", Text(""))
+pub live shared_name = @only_name.value
 
 // Nothing may be changed sooner, or Undo would go back to a season that lacked the saved nights.
 pub var is_ready = false
@@ -62,8 +70,8 @@ fn with_only_night(saved: Saved) -> Season {
   next
 }
 
-// Makes a change as one step that can be undone.
-pub fn change(make_change: fn(edit Season)) {
+// Makes a change as one step that can be undone. Typing that follows typing shares its step.
+pub fn change(is_typing: Bool = false, make_change: fn(edit Season)) {
   var before = copy @season
 
   // The empty log that stands in for a night which couldn't be read mustn't be saved over it.
@@ -76,7 +84,8 @@ pub fn change(make_change: fn(edit Season)) {
   var after = copy before
   make_change(edit after)
   if after == before { return }
-  @history.record(before)
+  if not (is_typing and @is_step_typed and @can_undo) { @history.record(before) }
+  @is_step_typed = is_typing
   save(after)
 }
 
@@ -97,6 +106,7 @@ fn save(next: Season) {
 pub fn undo_change() {
   var next = copy @season
   if @history.undo(edit next) { save(next) }
+  @is_step_typed = false
 }
 
 pub fn redo_change() {

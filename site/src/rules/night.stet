@@ -21,6 +21,8 @@ pub type Night {
   pub offset: Offset,
   // The observer picked another clock than the device's, so it doesn't follow summer time.
   pub is_clock_chosen: Bool = false,
+  // This is none until a name is typed, in this night or in one that it was begun from.
+  pub observer: Text? = none,
   pub readonly entries: List<Entry> = [],
   // The keys of the doubts that the observer has looked at and overruled.
   pub accepted: List<Text> = [],
@@ -31,8 +33,14 @@ pub type Night {
 
 pub Night is Json
 
-pub fn Night.new(evening: Evening, offset: Offset, is_clock_chosen: Bool = false) -> Night {
-  Night { evening, offset, is_clock_chosen }
+pub fn Night.new(evening: Evening, offset: Offset, is_clock_chosen: Bool = false, observer: Text? = none) -> Night {
+  Night { evening, offset, is_clock_chosen, observer }
+}
+
+pub fn Night.observed_by(self, observer: Text?) -> Night {
+  claim result.observer == observer and Night { ..result, observer: @observer } == self
+
+  Night { ..self, observer }
 }
 
 // A log with this one's heading, and nothing in it.
@@ -119,6 +127,7 @@ pub fn Night.join(edit self, others: [Entry]) {
 
   claim if has_no_line_twice(old @entries) { has_no_line_twice(@entries) }
   claim (@evening, @offset, @accepted) == (old @evening, old @offset, old @accepted)
+  claim @observer == old @observer
 
   for entry in others { @take_in(entry) }
 }

@@ -63,12 +63,12 @@ pub fn Season.begin(edit self, id: Text, evening: Evening, offset: Offset) {
   claim identical(@kept, old @kept)
   claim @desk.id == id
 
-  // It takes a clock that was chosen, unless that was in the example, and nothing else.
+  // It takes the open night's observer, and a clock that was chosen outside the example.
   claim @open_log().night
     == if left.is_clock_chosen and not old @is_example() {
-      Night(evening, left.offset, is_clock_chosen: true)
+      Night(evening, left.offset, is_clock_chosen: true, observer: left.observer)
     } else {
-      Night(evening, offset)
+      Night(evening, offset, observer: left.observer)
     }
 
   claim every _, log in @kept { log.begun < @open_log().begun }
@@ -85,9 +85,9 @@ pub fn Season.begin(edit self, id: Text, evening: Evening, offset: Offset) {
 
 pub fn Season.show_example(edit self, example: Night) {
   claim identical(@kept, old @kept)
-  claim @is_example() and @open_log().night == example
+  claim @is_example() and @open_log().night == example.observed_by(old @open_log().night.observer)
 
-  @desk = example_desk(example)
+  @desk = example_desk(example.observed_by(@open_log().night.observer))
 }
 
 // This does nothing if the night has gone, as when another tab deleted it.
@@ -125,6 +125,7 @@ pub fn Season.join(edit self) {
   spec before = old self
   claim @desk.id == before.desk.id
   claim if @is_example() { identical(self, before) }
+  claim @open_log().night.observer == before.open_log().night.observer
 
   // Each other night is either left just as it was, or has all of its lines in the open one.
   claim every id, log in before.kept {

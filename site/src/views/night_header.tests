@@ -33,3 +33,33 @@ test "each night keeps its own observer, through a reload, a join and its Undo" 
   tab.click("Undo")
   expect names(tab, 3) == ["Ada", "Ben", "Ada"]
 }
+
+test "typing a name is one step of Undo, and never part of another" {
+  tab = open_tab("/")
+  log_night(tab, 20, ["SS Ard 22:00 B5V5C"])
+  tab.type("Observer", "Ada Okafor")
+  log_lines(tab, ["SS Ard 23:00 <F"])
+  tab.type("Observer", "Ben")
+  tab.click("Undo")
+  expect tab.value("Observer") == "Ada Okafor" and tab.count(css("#log .time")) == 2
+
+  // Typing after an Undo is a new step, so there's nothing left to redo.
+  tab.type("Observer", "Cy")
+  expect tab.is_disabled("Redo")
+  for (name, entries) in [("Ada Okafor", 2), ("Ada Okafor", 1), ("", 1), ("", 0)] {
+    tab.click("Undo")
+    expect tab.value("Observer") == name and tab.count(css("#log .time")) == entries
+  }
+}
+
+test "two tabs that each type a name show the last, and it can be undone" {
+  first = open_tab("/")
+  log_night(first, 20, ["SS Ard 22:00 B5V5C"])
+  second = open_tab("/")
+  first.type("Observer", "Ada")
+  second.type("Observer", "Ben")
+  first.type("Observer", "Cy")
+  expect second.value("Observer") == "Cy" and second.is_disabled("Undo")
+  first.click("Undo")
+  expect first.value("Observer") == "Ben" and second.value("Observer") == "Ben"
+}
