@@ -1,5 +1,7 @@
 import test_tabs { BrowserTab, css, open_tab }
-import ./helpers { log_night }
+import ../rules/helpers as rules { next_noon, night_of }
+import ../rules/night { Observation }
+import ./helpers { log_night, open_night, store_night }
 
 with test_tabs
 
@@ -11,7 +13,7 @@ fn expect_whole_on_paper(tab: BrowserTab) {
   tab.set_printing(true)
   for width in paper_widths {
     tab.resize(width, 900)
-    expect tab.texts(css(".paper")) == on_screen
+    expect tab.texts(css("body")) == on_screen
     expect not tab.overflows_horizontally(css("html, #report, .paper"))
     box = tab.bounding_box(css(".paper"))
     expect box.x >= 0 and box.x + box.width <= F64(width)
@@ -31,5 +33,30 @@ test "long remarks and a long name are printed in full, and are downloaded unbro
     "SS Ard  2461457.1319  2027-02-20 15:10  <13.4  1  F          not seen; looks differ by 2.25; daytime",
     "SS Ard  2461457.1563  2027-02-20 15:45  11.2:  1  BC         looks differ by 2.25; daytime",
   ]
+  expect_whole_on_paper(tab)
+}
+
+type Looks = List<Observation> where 1 <= it.size <= 12
+type Letters = Int where 0 <= it <= 60
+
+test "any night's report is printed whole, under a name of any length" (
+  looks: Looks,
+  letters: Letters,
+  is_wide: Bool,
+) {
+  var night = night_of([])
+  for seen in looks { night.add(seen, next_noon()) }
+
+  night.observer = (if is_wide { "＠" } else { "W" }).repeat(letters)
+  tab = open_tab("/")
+  store_night(tab, 1, night)
+  open_night(tab, 0)
+  expect_whole_on_paper(tab)
+}
+
+test "the report is what's printed, whichever dialog is open" {
+  tab = open_tab("/")
+  log_night(tab, 20, ["SS Ard 22:00 B5V5C"])
+  tab.click(each("My nights", "Type several lines", "Correct SS Ard at 22:00"))
   expect_whole_on_paper(tab)
 }
