@@ -114,6 +114,9 @@ h1, h2 { font-family: var(--font-heading); font-weight: 400; letter-spacing: 0; 
 @media print {
   :root, .page.dark { color-scheme: light; }
   .page { min-height: 0; background: none; }
-  .top-bar, .page > main > :not(.desk), .desk > :not(#report), #report > :not(.paper) { display: none; }
+  .page > :not(main), .page > main > :not(.desk), .desk > :not(#report), #report > :not(.paper) { display: none; }
   #report, #report .paper { padding: 0; border: 0; background: none; font-size: 9pt; }
+
+  /* Paper can't scroll, so a long line wraps. Its rest is indented, so as not to pass for a new row. */
+  #report .paper { overflow: visible; white-space: pre-wrap; overflow-wrap: anywhere; text-indent: 10ch hanging each-line; }
 }

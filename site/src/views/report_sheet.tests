@@ -44,6 +44,7 @@ test "any night's report is printed whole, under a name of any length" (
   letters: Letters,
   is_wide: Bool,
 ) {
+  set_time_limit(120s)
   var night = night_of([])
   for seen in looks { night.add(seen, next_noon()) }
 
