@@ -33,7 +33,12 @@ pub type Night {
 
 pub Night is Json
 
-pub fn Night.new(evening: Evening, offset: Offset, is_clock_chosen: Bool = false, observer: Text? = none) -> Night {
+pub fn Night.new(
+  evening: Evening,
+  offset: Offset,
+  is_clock_chosen: Bool = false,
+  observer: Text? = none,
+) -> Night {
   Night { evening, offset, is_clock_chosen, observer }
 }
 
