@@ -63,6 +63,7 @@ test "logs on different clocks can only be kept, and that holds until there's an
 test "a join takes every log that's on the same clock, and no other" {
   tab = open_two_logs("UTC+1")
   log_night(tab, 27, ["SS Ard 01:00 <A"])
+  tab.type("Your clock", "UTC")
   log_night(tab, 28, ["SS Ard 02:00 <A"])
   tab.click("New night")
   expect tab.has_text(css(".finding"), "Only those on UTC would be joined.")
