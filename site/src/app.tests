@@ -2,8 +2,8 @@ import test_tabs { BrowserTab, css, open_blank_tab, open_tab, wait }
 import ./rules/forecast
 import ./rules/helpers { evening }
 import ./views/helpers as views {
-  delete_night, findings, log_limit, log_lines, open_new_night, open_night, report_of, set_evening,
-  stored_key,
+  correct_time, delete_night, findings, log_limit, log_lines, open_new_night, open_night, report_of,
+  set_evening, stored_key,
 }
 
 with test_tabs
@@ -204,6 +204,22 @@ test "across any change of clocks, the true night is offered, and then nothing i
   expect findings(tab).is_empty() and tab.value("Your clock") == "{offset}"
 }
 
+test "the report judges another date on that date's clock, as the check does" {
+  // It's then 09:00 UTC on 27 March 2028, and summer time began the day before.
+  tab = open_in("Europe/London")
+  wait(392 * 24h)
+  tab.click("New night")
+  expect tab.texts(css("h1")) == ["26–27 March 2028"] and tab.value("Your clock") == "60"
+  log_lines(tab, ["U Lut 20:10 C5V5D"])
+  expect report_of(tab).contains("2028-03-26 19:10  9.6  1  CD         forecast 8.6\n")
+  expect report_of(tab).contains("The night's date is in doubt.")
+
+  tab.click("Move to 25–26 March 2028")
+  expect tab.value("Your clock") == "0" and findings(tab).is_empty()
+  expect report_of(tab).contains("2461856.3403  2028-03-25 20:10  9.6  1  CD\n")
+  expect not report_of(tab).contains("doubt")
+}
+
 test "the example keeps its own clock, even on a device that shares it" {
   tab = open_in("Europe/Berlin")
   set_evening(tab, "2026-07-10")
@@ -314,6 +330,16 @@ test "an entry that was added to the example isn't cleared without asking" {
   log_limit(tab, "SS Ard", "02:30", "F 13.4")
   tab.click("start your own night")
   expect tab.is_visible("Start a new night?")
+}
+
+test "a correction to the example is dropped without asking, and Undo brings it back" {
+  tab = open_tab("/")
+  correct_time(tab, "02:40", "02:45")
+  tab.click("New night")
+  expect tab.count(css("dialog")) == 0 and tab.count(css("#log .time")) == 0
+  expect tab.texts(css("h1")) == ["28 February – 1 March 2027"]
+  tab.click("Undo")
+  expect report_of(tab).starts_with("EXAMPLE") and tab.texts(css("#log .time"))[12] == "02:45"
 }
 
 const example_label = "EXAMPLE: invented looks. Do not send."
@@ -439,6 +465,18 @@ test "there's no reminder once something has been added in this sitting" {
   expect tab.is_visible("start a new night")
   log_limit(tab, "SS Ard", "02:35", "F 13.4")
   expect not tab.is_visible("start a new night")
+}
+
+test "a correction doesn't end the reminder, but a new entry does" {
+  tab = open_new_night()
+  log_lines(tab, ["SS Ard 22:00 B5V5C"])
+  wait(13h)
+  reminder = "This log is for 28 February – 1 March 2027"
+  expect tab.has_text(css(".reminder"), reminder)
+  correct_time(tab, "22:00", "22:10")
+  expect tab.texts(css("#log .time")) == ["22:10"] and tab.has_text(css(".reminder"), reminder)
+  log_lines(tab, ["SS Ard 23:00 <F"])
+  expect tab.count(css(".reminder")) == 0
 }
 
 type Move = click | key | click_in_dialog | key_in_dialog | add_by_click | add_by_key | look_back

@@ -110,13 +110,19 @@ fn shared_name_report(day: Int, name: Str) -> Text {
     """
 }
 
-test "nights that were saved under one shared name each keep it, until it's changed there" {
-  (typed, reported) = each(("Ben", "Ben"), ("", "(not given)"))
+// The nights of 20 and 21 February are kept, under the name Ada.
+fn open_with_shared_name() -> BrowserTab {
   tab = open_tab("/")
   tab.store(:local, "observer", `"Ada"`)
   for day in [20, 21] { tab.store_file("nights/{day}", shared_name_log(day).bytes) }
 
   tab.reload()
+  tab
+}
+
+test "nights that were saved under one shared name each keep it, until it's changed there" {
+  (typed, reported) = each(("Ben", "Ben"), ("", "(not given)"))
+  tab = open_with_shared_name()
   for (row, day) in [(1, 20), (0, 21)] {
     open_night(tab, row)
     expect report_of(tab) == shared_name_report(day, "Ada")
@@ -129,6 +135,32 @@ test "nights that were saved under one shared name each keep it, until it's chan
   expect report_of(tab) == shared_name_report(20, "Ada")
   tab.click("New night")
   expect tab.value("Observer") == "Ada"
+}
+
+test "clearing an old night's name clears it for a new night, and not for the other old ones" {
+  tab = open_with_shared_name()
+  open_night(tab, 1)
+  tab.type("Observer", "")
+  tab.click("New night")
+  log_lines(tab, ["SS Ard 22:00 B5V5C"])
+  tab.reload()
+  expect report_of(tab).contains("Observer  (not given)\nNight     28 February")
+  open_night(tab, 1)
+  expect report_of(tab) == shared_name_report(21, "Ada")
+}
+
+test "the old page's one night has the shared name, and so do a new night and the example" {
+  tab = open_blank_tab()
+  tab.store(:local, "night", shared_name_log(27).replace(`"begun":1`, `"is_example":false`))
+  tab.store(:local, "observer", `"Ada"`)
+  tab.visit("/")
+  expect report_of(tab) == shared_name_report(27, "Ada")
+  tab.reload()
+  expect report_of(tab) == shared_name_report(27, "Ada")
+  tab.click("New night")
+  expect tab.value("Observer") == "Ada"
+  tab.click("open the example night")
+  expect report_of(tab).starts_with("EXAMPLE") and report_of(tab).contains("Observer  Ada\n")
 }
 
 test "a new night asks nothing, and leaves the last one saved" {
@@ -152,4 +184,20 @@ test "a night that can't be read is reported, and isn't saved over" {
   tab.reload()
   expect tab.is_visible("1 night that this browser saved couldn't be read.")
   expect tab.texts(css("#log .time")) == ["02:30"] and tab.stored_file(key)?.text() == "\{"
+}
+
+test "Undo goes back 200 steps, and no further" {
+  set_time_limit(120s)
+  tab = open_new_night()
+  log_lines(tab, ["SS Ard 22:00 B5V5C"])
+  for press in 0..201 {
+    tab.click(if press % 2 == 0 { "Set aside SS Ard at 22:00" } else { "Put back SS Ard at 22:00" })
+  }
+
+  for _ in 0..200 {
+    expect not tab.is_disabled("Undo")
+    tab.click("Undo")
+  }
+
+  expect tab.is_disabled("Undo") and tab.texts(css("#log .standing")) == ["Set aside"]
 }

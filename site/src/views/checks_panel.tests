@@ -1,5 +1,7 @@
 import test_tabs { BrowserTab, css, open_tab, wait }
-import ./helpers { findings, log_limit, log_lines, open_new_night, report_of, rows, set_evening }
+import ./helpers {
+  correct_time, findings, log_limit, log_lines, open_new_night, report_of, rows, set_evening,
+}
 
 with test_tabs
 
@@ -197,12 +199,6 @@ test "a time that's mended the next morning still shows up the morning's date" {
   expect findings(tab) == ["Is the date right?"] and not tab.is_visible("The date is right")
   tab.click("Move to 28 February – 1 March 2027")
   expect findings(tab).is_empty() and report_of(tab).contains("2027-03-01 00:30  11.2 ")
-}
-
-fn correct_time(tab: BrowserTab, from: Str, to: Str) {
-  tab.click("Correct SS Ard at {from}")
-  tab.type(css("#corrected-time"), to)
-  tab.click("Save")
 }
 
 test "a time that's corrected 45 days later doesn't put a right date in doubt" {

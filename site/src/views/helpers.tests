@@ -30,6 +30,12 @@ pub fn log_lines(tab: BrowserTab, lines: [Str]) {
   tab.click("Add {lines.size.with_noun("entry", "entries")}")
 }
 
+pub fn correct_time(tab: BrowserTab, from: Str, to: Str) {
+  tab.click("Correct SS Ard at {from}")
+  tab.type(css("#corrected-time"), to)
+  tab.click("Save")
+}
+
 // Begins a night for that day of February 2027.
 pub fn log_night(tab: BrowserTab, day: Int, lines: [Str]) {
   tab.click("New night")

@@ -1,4 +1,5 @@
 import test_tabs { css, open_tab }
+import ./helpers { findings, log_night, rows }
 
 with test_tabs
 
@@ -41,6 +42,21 @@ test "removing the deeper limit leaves the other, and can be undone" {
   expect tab.count(css("#log .time")) == 12 and tab.has_text(css(".paper"), "<12.8")
   tab.click("Undo")
   expect tab.count(css("#log .time")) == 13 and tab.has_text(css(".paper"), "<13.4")
+}
+
+test "the log says Daytime even of looks that were dark and disagree" {
+  tab = open_tab("/")
+  log_night(tab, 20, ["SS Ard 15:20 B5V5C", "SS Ard 15:49 B5V5C", "SS Ard 15:51 E5V5F"])
+  for _ in 0..3 {
+    tab.click(css(".finding:first-child button", text: "It was dark"))
+  }
+
+  expect tab.texts(css("#log .standing")) == ["Daytime", "Daytime", "Daytime"]
+  expect findings(tab) == ["The looks at SS Ard disagree"]
+  expect rows(tab) == [
+    "15:35 11.2: 2 BC looks differ by 1.95; daytime",
+    "15:51 13.1: 1 EF looks differ by 1.95; daytime",
+  ]
 }
 
 test "an empty log says what to do" {

@@ -1,4 +1,5 @@
 import test_tabs { BrowserTab, css, open_tab, role }
+import ./helpers { open_new_night, report_of }
 
 with test_tabs
 
@@ -63,6 +64,18 @@ test "the eyepiece shows the sky at the time that's typed" {
   tab.type("Evening of", "2026-12-19")
   tab.focus("Local time")
   expect variable_radius(tab) is not none
+}
+
+test "an entry that's made at the eyepiece is reported like any other" {
+  tab = open_new_night()
+  tab.click(role(:tab, "SS Ard"))
+  tab.click("Eyepiece")
+  tab.type("Local time", "22:00")
+  tab.click("Neighbor B 10.8")
+  tab.click("Neighbor C 11.5")
+  tab.click("Add to the log")
+  expect report_of(tab).contains("2027-02-28 22:00  11.2  1  BC\n")
+  expect not report_of(tab).contains("EXAMPLE")
 }
 
 test "a neighbor's button lies over its star" {
