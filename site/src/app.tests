@@ -514,6 +514,29 @@ test "a reminder doesn't wait for a timer, but shows at the first thing that's d
   }
 }
 
+test "a reminder that came with a new entry shows for as long as the log is as that left it" {
+  // The entry is added at 17:00:10, before the page's timer has seen that the next night has begun.
+  tab = open_tab("/")
+  wait(50s)
+  tab.click("New night")
+  tab.click("Type several lines")
+  tab.type("One observation on each line", "SS Ard 22:00 B5V5C")
+  wait(8h - 40s)
+  tab.click("Add 1 entry")
+  wait(5m)
+  expect tab.is_visible("start a new night")
+
+  for change in ["Set aside SS Ard at 22:00", "New night"] {
+    tab.click(change)
+    expect not tab.is_visible("start a new night")
+    tab.click("Undo")
+    expect tab.is_visible("start a new night")
+  }
+
+  log_lines(tab, ["SS Ard 23:00 <F"])
+  expect not tab.is_visible("start a new night")
+}
+
 test "two tabs that add to one night lose none of each other's entries" {
   first = open_new_night()
   second = open_tab("/")

@@ -137,6 +137,14 @@ test "nights that were saved under one shared name each keep it, until it's chan
   expect tab.value("Observer") == "Ada"
 }
 
+test "the shared name is shown for a night, but never written into it" {
+  tab = open_with_shared_name()
+  open_night(tab, 0)
+  log_lines(tab, ["SS Ard 23:00 <F"])
+  saved = tab.stored_file(stored_key(tab))?.text() else panic("the night should be saved")
+  expect tab.value("Observer") == "Ada" and not saved.contains("Ada")
+}
+
 test "clearing an old night's name clears it for a new night, and not for the other old ones" {
   tab = open_with_shared_name()
   open_night(tab, 1)

@@ -1,4 +1,4 @@
-import ./helpers { evening, next_noon, night_of, one_clock }
+import ./helpers { evening, next_noon, night_of, one_clock, season_of }
 
 fn overrule_all(edit night: Night) {
   for finding in open_findings(night, one_clock) { night.accepted.push(finding.key(night)) }
@@ -216,4 +216,30 @@ test "looks that were dark are checked as the same instants would be on a clock 
   expect date_checks(by_day).is_empty()
   by_day.accepted = by_day.entries.map(entry => Finding.daytime(entry).key(by_day))
   expect date_checks(by_day) == date_checks(by_night)
+}
+
+// Saved nights hold these texts. If this test fails, mend the code and leave the texts alone.
+test "each kind of finding has the key that saved nights know it by" {
+  lines = ["W Fus 21:00 D2V2B", "SS Ard 22:00 B5V5C", "SS Ard 22:05 <F", "SS Ard 15:30 <F"]
+  var night = night_of(lines + ["R Luc 23:00 A1V1B", "R Luc 23:06 A1V1B", "R Luc 01:00 B1V1C"])
+  night.offset = 90
+  season = season_of([night_of(["SS Ard 23:00 <F"]), night_of(["SS Ard 23:30 <F"]), night])
+  found = open_findings(night, one_clock)
+    + across_nights(night, "3", season, curve.points_of(season, jump.slow_star))
+  expect found.map(finding => finding.key(night)) == [
+    "daytime: 4 SS Ard 15:30 <F",
+    "reversed: 1 W Fus 21:00 D(2)V(2)B",
+    "disagreement: 2 SS Ard 22:00 B(5)V(5)C, 3 SS Ard 22:05 <F",
+    "surprise 2026-12-11 UTC+1:30: 5 R Luc 23:00 A(1)V(1)B, 6 R Luc 23:06 A(1)V(1)B, 7 R Luc 01:00 B(1)V(1)C",
+    "same evening 2026-12-11 1 2: ",
+    "jump: 2026-12-11 29950413 7.70 2 AB, 2026-12-11 29950530 8.50 1 BC",
+  ]
+
+  for (date, key) in [
+    ("2025-12-11", "date 2025-12-11: "),
+    ("2026-12-12", "date 2026-12-12: 1 SS Ard 23:00 <F"),
+  ] {
+    misdated = night_of(["SS Ard 23:00 <F"], on: date)
+    expect open_findings(misdated, one_clock).map(finding => finding.key(misdated)) == [key]
+  }
 }

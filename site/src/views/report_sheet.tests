@@ -1,7 +1,7 @@
 import test_tabs { BrowserTab, css, open_tab }
 import ../rules/helpers as rules { next_noon, night_of }
 import ../rules/night { Observation }
-import ./helpers { log_night, open_night, store_night }
+import ./helpers { log_lines, log_night, open_night, store_night }
 
 with test_tabs
 
@@ -60,4 +60,14 @@ test "the report is what's printed, whichever dialog is open" {
   log_night(tab, 20, ["SS Ard 22:00 B5V5C"])
   tab.click(each("My nights", "Type several lines", "Correct SS Ard at 22:00"))
   expect_whole_on_paper(tab)
+}
+
+test "the report is only said to be marked for a check that's about its own night" {
+  tab = open_tab("/")
+  for _ in 0..2 { log_night(tab, 20, ["SS Ard 22:00 B5V5C"]) }
+
+  expect tab.is_visible("1 check is still open.")
+    and not tab.has_text(css("#report"), "marked below")
+  log_lines(tab, ["SS Ard 22:05 E5V5F"])
+  expect tab.is_visible("2 checks are still open.") and tab.has_text(css("#report"), "marked below")
 }
