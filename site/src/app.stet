@@ -7,6 +7,7 @@ import widgets/shortcuts
 import widgets/toasts
 import widgets/tooltips
 import ./logbook
+import ./reminder
 import ./rules/clock
 import ./shelf
 import ./views/checks_panel { ChecksPanel }
@@ -135,9 +136,8 @@ view Introduction() {
   }
 }
 
-// Someone who comes back another night could easily type into the last one's log.
 view OldLogNotice() {
-  if logbook.is_left_over {
+  if reminder.is_shown {
     <p class="introduction reminder">
       "This log is for {clock.night_text(logbook.current.evening)}. If you've been out again since, "
       <button class="link" on.click={ask_for_new_night()}>"start a new night"</button>

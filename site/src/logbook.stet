@@ -3,7 +3,7 @@ import page
 import widgets/toasts
 import ./device
 import ./rules/checks { Finding }
-import ./rules/clock { Evening, Instant, Offset }
+import ./rules/clock { Evening, Offset }
 import ./rules/curve
 import ./rules/dates
 import ./rules/example { example_night }
@@ -16,7 +16,7 @@ live slow_points = curve.points_of(shelf.season, jump.slow_star)
 
 // This is none for the example.
 pub live open_id = shelf.season.desk.id
-pub live current = shelf.season.open_log().night
+pub live current = shelf.open_night
 pub live zone = open_zone_on(dates.slips_from(@current.evening))
 pub live own_findings = checks.open_findings(@current, @zone)
 
@@ -29,46 +29,6 @@ pub live observer = @current.observer else shelf.shared_name
 // The example's own entries were all typed on its night, so any others are the observer's.
 pub live has_practice_entries =
   @is_example and @current.entries.any(entry => entry.typed_at != example.typed_at())
-
-// What the device's clock said when it was last read.
-var last_read = device.now()
-
-// The log just after an entry that was made before a due reminder could show, and would hide it.
-var unwarned: Night? = none
-
-pub live is_left_over = is_left_over_at(@last_read) or @unwarned == @current
-
-fn is_left_over_at(now: Instant) -> Bool { @current.is_left_over(device.latest_evening(now), now) }
-
-task read_clock_each_minute {
-  run while not @is_example
-
-  loop {
-    @last_read = device.now()
-    await sleep(1m)
-  }
-}
-
-// Timers stand still while the computer sleeps, so the clock is also read at any sign of someone.
-task read_clock_on_return {
-  loop {
-    await Window.wait_for(["visibilitychange", "focus", "click"])
-    await read_clock_after_press()
-  }
-}
-
-// A key that's pressed in a dialog never reaches the window, but this hears it.
-task read_clock_on_key {
-  loop {
-    if await Window.wait_for_input(false) { await read_clock_after_press() }
-  }
-}
-
-// The press acts first, so that `add` can tell whether the reminder was there to be seen.
-fn read_clock_after_press() {
-  await sleep(0ms)
-  @last_read = device.now()
-}
 
 // A night that's on the device's clock stays on it, which matters if summer time lies between. It
 // isn't on that clock if the device has gone to another zone since.
@@ -128,9 +88,7 @@ pub fn set_offset(offset: Offset) {
 
 pub fn add(observations: [Observation]) {
   now = device.now()
-  is_unwarned = is_left_over_at(now) and not @is_left_over
   change(it => for seen in observations { it.add(seen, now) })
-  if is_unwarned { @unwarned = @current }
 }
 
 pub fn correct(id: Int, seen: Observation) {

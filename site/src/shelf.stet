@@ -34,6 +34,7 @@ pub live shared_name = @only_name.value
 pub var is_ready = false
 
 pub live season = Season(@records.all, @desk.value)
+pub live open_night = @season.open_log().night
 pub live can_undo = @history.can_undo()
 pub live can_redo = @history.can_redo()
 pub live unreadable_count = @records.unreadable.size

@@ -4,6 +4,7 @@ import widgets/dialog
 import widgets/tabs
 import widgets/toasts
 import ../logbook
+import ../reminder
 import ../rules/chart { Star }
 import ../rules/draft { Draft, draft_of }
 import ../rules/night { Entry, Observation }
@@ -25,7 +26,7 @@ pub fn show_chart(star: Star) {
 
 pub view AddPanel() {
   fn add(seen: Observation) {
-    logbook.add([seen])
+    reminder.hold_through(() => logbook.add([seen]))
     toasts.show("Logged {seen.name()}.", kind: :success, duration: 2s)
     @new_draft = Draft { star: seen.star }
     Window.focus("new-time")

@@ -4,6 +4,7 @@ import storage
 import widgets/dialog
 import widgets/toasts
 import ../logbook
+import ../reminder
 import ../rules/notebook
 
 const sample = "R Luc 23:40 B(3)V(2)D\nW Fus 0:15 A1V4C\nSS Ard 1:30 am <E"
@@ -28,7 +29,7 @@ view NotebookDialog(on.close) {
 
   fn add() {
     toasts.show("Logged {@entries}.", kind: :success)
-    logbook.add(copy @page.observations)
+    reminder.hold_through(() => logbook.add(copy @page.observations))
     @text.set("")
     on.close()
   }
