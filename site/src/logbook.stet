@@ -2,13 +2,13 @@
 import page
 import widgets/toasts
 import ./device
+import ./night_clock
 import ./rules/checks { Finding }
 import ./rules/clock { Evening, Offset }
 import ./rules/curve
-import ./rules/dates
 import ./rules/example { example_night }
 import ./rules/jump
-import ./rules/night { Night, Observation, Zone }
+import ./rules/night { Night, Observation }
 import ./rules/season { Season }
 import ./shelf
 
@@ -17,7 +17,7 @@ live slow_points = curve.points_of(shelf.season, jump.slow_star)
 // This is none for the example.
 pub live open_id = shelf.season.desk.id
 pub live current = shelf.open_night
-pub live zone = open_zone_on(dates.slips_from(@current.evening))
+pub live zone = night_clock.zone_of(@current, @is_example)
 pub live own_findings = checks.open_findings(@current, @zone)
 
 pub live findings =
@@ -30,21 +30,9 @@ pub live observer = @current.observer else shelf.shared_name
 pub live has_practice_entries =
   @is_example and @current.entries.any(entry => entry.typed_at != example.typed_at())
 
-// A night that's on the device's clock stays on it, which matters if summer time lies between. It
-// isn't on that clock if the device has gone to another zone since.
-fn zone_on(night: Night, evenings: [Evening]) -> Zone {
-  if night.is_clock_chosen or night.offset != device.offset_on(night.evening) { return Zone {} }
-  Zone { offsets: Map.of(evenings, evening => (evening, device.offset_on(evening))) }
-}
-
-// The example keeps its own clock.
-fn open_zone_on(evenings: [Evening]) -> Zone {
-  if @is_example { Zone {} } else { zone_on(@current, evenings) }
-}
-
 // The checks that a kept night would have if it were opened.
 pub fn findings_of(id: Text, night: Night) -> List<Finding> {
-  checks.open_findings(night, zone_on(night, dates.slips_from(night.evening)))
+  checks.open_findings(night, night_clock.zone_of(night, false))
     + checks.across_nights(night, id, shelf.season, @slow_points)
 }
 
@@ -77,14 +65,10 @@ pub fn delete_night(id: Text) {
 pub fn join_nights() { shelf.change(season => season.join()) }
 
 pub fn move_to(evening: Evening) {
-  offset = @current.moved_to(evening, open_zone_on([evening])).offset
-  change(it => (it.evening, it.offset) = (evening, offset))
+  change(it => night_clock.move_to(edit it, evening, @is_example))
 }
 
-pub fn set_offset(offset: Offset) {
-  is_chosen = offset != device.offset_on(@current.evening)
-  change(it => (it.offset, it.is_clock_chosen) = (offset, is_chosen))
-}
+pub fn set_offset(offset: Offset) { change(it => night_clock.set_offset(edit it, offset)) }
 
 pub fn add(observations: [Observation]) {
   now = device.now()

@@ -1,4 +1,4 @@
-import test_tabs { BrowserTab, css, open_tab, wait }
+import test_tabs { css, open_tab, wait }
 import ./helpers {
   correct_time, findings, log_limit, log_lines, open_new_night, report_of, rows, set_evening,
 }

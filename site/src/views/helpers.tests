@@ -1,8 +1,16 @@
 import json
-import test_tabs { BrowserTab, css, open_tab, role, wait }
+import test_tabs { BrowserTab, css, open_blank_tab, open_tab, role, wait }
 import ../rules/chart { Star }
 import ../rules/night { Night }
 import ../rules/season { Desk, Log }
+
+// A first visit, on a device in that time zone.
+pub fn open_in(zone: Str) -> BrowserTab {
+  tab = open_blank_tab()
+  tab.set_time_zone(zone)
+  tab.visit("/")
+  tab
+}
 
 // The tests' clock starts at 09:00 UTC on 1 March 2027, so this is the night of 28 February.
 pub fn open_new_night() -> BrowserTab {

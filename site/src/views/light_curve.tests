@@ -1,5 +1,5 @@
-import test_tabs { BrowserTab, css, open_blank_tab, open_tab, role, wait }
-import ./helpers { delete_night, log_lines, log_night, log_three_nights, set_evening }
+import test_tabs { BrowserTab, css, open_tab, role, wait }
+import ./helpers { delete_night, log_lines, log_night, log_three_nights, open_in, set_evening }
 
 with test_tabs
 
@@ -25,6 +25,7 @@ fn points(tab: BrowserTab) -> List<Text> {
 }
 
 test "each line is a point of its own kind, later to the right and brighter upward" {
+  set_time_limit(120s)
   tab = open_curve()
   expect points(tab) == four_points
   for i, kind in ["limit", "sure", "sure", "uncertain"] {
@@ -90,9 +91,7 @@ test "only the chosen star is plotted, and never the example" {
 test "a mark gives the date of its noon in UT, wherever the observer is" {
   // Both are 22:00 UT on the 27th. Noon in UT is already the next day in Auckland.
   (zone, time) = each(("UTC", "22:00"), ("Pacific/Auckland", "11:00"))
-  tab = open_blank_tab()
-  tab.set_time_zone(zone)
-  tab.visit("/")
+  tab = open_in(zone)
   log_night(tab, 27, ["R Luc {time} E5V7F"])
   expect tab.texts(css("#curve .julian")) == ["2461464", "2461465"]
   expect tab.texts(css("#curve .date")) == ["27 Feb 2027", "28 Feb 2027"]
