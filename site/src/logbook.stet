@@ -16,30 +16,26 @@ live slow_points = curve.points_of(shelf.season, jump.slow_star)
 
 // This is none for the example.
 pub live open_id = shelf.season.desk.id
+pub live is_example = shelf.season.is_example()
 pub live current = shelf.open_night
 pub live zone = night_clock.zone_of(@current, @is_example)
-pub live own_findings = checks.open_findings(@current, @zone)
-
-pub live findings =
-  @own_findings + checks.across_nights(@current, @open_id, shelf.season, @slow_points)
-
-pub live is_example = shelf.season.is_example()
+pub live findings = findings_of(@open_id, @current)
 pub live observer = @current.observer else shelf.shared_name
 
 // The example's own entries were all typed on its night, so any others are the observer's.
 pub live has_practice_entries =
   @is_example and @current.entries.any(entry => entry.typed_at != example.typed_at())
 
-// The checks that a kept night would have if it were opened.
-pub fn findings_of(id: Text, night: Night) -> List<Finding> {
-  checks.open_findings(night, night_clock.zone_of(night, false))
+// The checks that a night has when it's open.
+pub fn findings_of(id: Text?, night: Night) -> List<Finding> {
+  checks.open_findings(night, night_clock.zone_of(night, id is none))
     + checks.across_nights(night, id, shelf.season, @slow_points)
 }
 
-fn change<R: Owned>(make_change: fn(edit Night) -> R) -> R {
+fn change<R: Owned>(is_typing: Bool = false, make_change: fn(edit Night) -> R) -> R {
   var changed = copy @current
   answer = make_change(edit changed)
-  shelf.change(season => season.set_night(changed))
+  shelf.change(is_typing: is_typing, season => season.set_night(changed))
   answer
 }
 
@@ -92,7 +88,4 @@ pub fn overrule(finding: Finding) {
   change(it => it.accepted.push(copy key))
 }
 
-pub fn set_observer(name: Text) {
-  named = @current.observed_by(name)
-  shelf.change(is_typing: true, season => season.set_night(named))
-}
+pub fn set_observer(name: Text) { change(is_typing: true, it => it.observer = copy name) }

@@ -192,6 +192,8 @@ pub fn Finding.can_be_overruled(self, night: Night) -> Bool {
   }
 }
 
+pub fn Finding.is_across_nights(self) -> Bool { self is :same_evening(_) | :jump(_) }
+
 fn Finding.is_open(self, night: Night) -> Bool {
   not (@can_be_overruled(night) and night.accepted.has(@key(night)))
 }

@@ -40,7 +40,7 @@ pub view ReportSheet() {
         <a href="#checks">
           "{logbook.findings.size.with_noun("check is", "checks are")} still open."
         </a>
-        if not logbook.own_findings.is_empty() {
+        if logbook.findings.any(finding => not finding.is_across_nights()) {
           " What's doubtful is marked below, and what's impossible is left out."
         }
       </p>
