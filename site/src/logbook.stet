@@ -3,6 +3,7 @@ import page
 import widgets/toasts
 import ./device
 import ./night_clock
+import ./old_saves
 import ./rules/checks { Finding }
 import ./rules/clock { Evening, Offset }
 import ./rules/curve
@@ -17,10 +18,9 @@ live slow_points = curve.points_of(shelf.season, jump.slow_star)
 // This is none for the example.
 pub live open_id = shelf.season.desk.id
 pub live is_example = shelf.season.is_example()
-pub live current = shelf.open_night
+pub live current = old_saves.with_shared_name(shelf.saved_night)
 pub live zone = night_clock.zone_of(@current, @is_example)
 pub live findings = findings_of(@open_id, @current)
-pub live observer = @current.observer else shelf.shared_name
 
 // The example's own entries were all typed on its night, so any others are the observer's.
 pub live has_practice_entries =
@@ -33,7 +33,8 @@ pub fn findings_of(id: Text?, night: Night) -> List<Finding> {
 }
 
 fn change<R: Owned>(is_typing: Bool = false, make_change: fn(edit Night) -> R) -> R {
-  var changed = copy @current
+  // This starts from the night as it was saved, so the old shared name is never written into it.
+  var changed = copy shelf.saved_night
   answer = make_change(edit changed)
   shelf.change(is_typing: is_typing, season => season.set_night(changed))
   answer

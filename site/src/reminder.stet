@@ -12,17 +12,17 @@ var last_read = device.now()
 // reminder goes when this log changes, and is back if that's undone or the night is opened again.
 var held_for: Night? = none
 
-pub live is_shown = is_due_at(@last_read) or @held_for == shelf.open_night
+pub live is_shown = is_due_at(@last_read) or @held_for == shelf.saved_night
 
 fn is_due_at(now: Instant) -> Bool {
-  shelf.open_night.is_left_over(device.latest_evening(now), now)
+  shelf.saved_night.is_left_over(device.latest_evening(now), now)
 }
 
 // A new entry ends the reminder. So one that's due, but hasn't shown yet, is held through it.
 pub fn hold_through(add_entries: fn()) {
   is_unseen = is_due_at(device.now()) and not @is_shown
   add_entries()
-  if is_unseen { @held_for = shelf.open_night }
+  if is_unseen { @held_for = shelf.saved_night }
 }
 
 task read_clock_each_minute {

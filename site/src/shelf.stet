@@ -1,13 +1,10 @@
 // Where the season is saved in the browser. Each kept night is a record of its own, so that one
 // which can't be read spoils no other.
-import codec
-import json { Json }
 import page
-import sha256
 import storage
 import extra/undo
+import ./old_saves
 import ./rules/example { example_night }
-import ./rules/night { Night }
 import ./rules/season { Log, Season, example_desk }
 
 var history = undo.History<Season>.new(max_steps: 200)
@@ -19,56 +16,29 @@ var is_step_typed = false
 live records = storage.records<Log>("nights", on.outside_change: @history.clear())
 live desk = storage.slot("desk", example_desk(example_night()), on.outside_change: @history.clear())
 
-// The page used to save just one night, like this.
-data Saved { night: Night, is_example: Bool }
-Saved is Json
-
-live only_night = storage.slot("night", Saved { night: example_night(), is_example: true })
-
-// The page used to save one name for all nights. It stands for any night that has none of its own,
-// so it must never be changed.
-live only_name = storage.slot("observer", Text(""))
-pub live shared_name = @only_name.value
-
 // Nothing may be changed sooner, or Undo would go back to a season that lacked the saved nights.
 pub var is_ready = false
 
 pub live season = Season(@records.all, @desk.value)
-pub live open_night = @season.open_log().night
+pub live saved_night = @season.open_log().night
 pub live can_undo = @history.can_undo()
 pub live can_redo = @history.can_redo()
 pub live unreadable_count = @records.unreadable.size
 pub live is_unavailable = @records.is_unavailable
 
 pub live is_desk_unreadable =
-  @desk.is_unreadable or (@only_night.is_unreadable and @desk.found is none)
+  @desk.is_unreadable or (old_saves.is_night_unreadable and @desk.found is none)
 
 task load {
   await until not @records.is_loading
-  found = copy @only_night.found
-  if found is some(saved) { save(with_only_night(saved)) }
+  found = copy old_saves.only_night
+  if found is some(saved) { save(saved.taken_into(@season)) }
   @is_ready = true
 
   // The old copy stays until the new one is safe.
   if found is none or @desk.has_failed { return }
   await until @records.is_saved
-  if @only_night.found == found { _ = Storage.set(:local, "night", none) }
-}
-
-// The id comes from the night itself, so it's kept once even if two tabs take it in together.
-fn with_only_night(saved: Saved) -> Season {
-  id = codec.hex(sha256.sha256(json.encode(saved.night)))
-  var next = copy @season
-  if saved.is_example {
-    next.show_example(saved.night)
-  } else if next.kept.has(id) {
-    next.open(id)
-  } else {
-    next.begin(id, saved.night.evening, saved.night.offset)
-    next.set_night(saved.night)
-  }
-
-  next
+  if old_saves.only_night == found { old_saves.forget_only_night() }
 }
 
 // Makes a change as one step that can be undone. Typing that follows typing shares its step.

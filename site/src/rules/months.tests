@@ -79,7 +79,7 @@ fn by_hand(nights: [Night]) -> List<Text> {
   ] {
     var has_point = false, tenths = List<Int>(), mark = ""
     for night in nights.filter(it => "{it.evening}".starts_with(prefix)) {
-      for line in report.write(night, helpers.one_clock, "", false).lines() {
+      for line in report.write(night, helpers.one_clock, false).lines() {
         if not line.starts_with("SS Ard") { continue }
         has_point = true
         figure = line.words().list()[5]

@@ -21,7 +21,9 @@ pub type Night {
   pub offset: Offset,
   // The observer picked another clock than the device's, so it doesn't follow summer time.
   pub is_clock_chosen: Bool = false,
-  // This is none until a name is typed, in this night or in one that it was begun from.
+  // This is none until a name is typed, in this night or in one that it was begun from. None may
+  // mean the one name that an earlier page saved for all nights, which `old_saves` fills in for the
+  // page to show. A name that was cleared is "", so that the old one doesn't come back.
   pub observer: Text? = none,
   pub readonly entries: List<Entry> = [],
   // The keys of the doubts that the observer has looked at and overruled.

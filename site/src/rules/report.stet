@@ -135,7 +135,7 @@ spec fn after_correcting(night: Night, id: Int, seen: Observation) -> Night {
   corrected
 }
 
-pub fn write(night: Night, zone: Zone, observer: Str, is_example: Bool) -> Text {
+pub fn write(night: Night, zone: Zone, is_example: Bool) -> Text {
   claim if is_example {
     result.starts_with("EXAMPLE: invented looks. Do not send.\n")
   }
@@ -143,7 +143,7 @@ pub fn write(night: Night, zone: Zone, observer: Str, is_example: Bool) -> Text 
   label = if is_example { "EXAMPLE: invented looks. Do not send.\n" } else { "" }
   rows = lines_of(night).map(cells)
   body = if rows.is_empty() { ["There's nothing to report yet."] } else { align([headings] + rows) }
-  parts = [heading(night, observer), body, notes(night, zone), legend()]
+  parts = [heading(night), body, notes(night, zone), legend()]
   label + parts.filter(part => not part.is_empty()).map(part => part.join("\n")).join("\n\n") + "\n"
 }
 
@@ -151,7 +151,8 @@ pub fn file_name(night: Night, is_example: Bool) -> Text {
   if is_example { "example-report.txt" } else { "night-report-{night.evening}.txt" }
 }
 
-fn heading(night: Night, observer: Str) -> List<Text> {
+fn heading(night: Night) -> List<Text> {
+  observer = night.observer else ""
   [
     association.upper_ascii(),
     "Observer  {if observer.is_blank() { "(not given)" } else { observer.trim() }}",

@@ -17,7 +17,8 @@ test "the report has a line for each series, in true order" {
     "U Lut 23:02 A1V1B",
   ])
   night.offset = 60
-  expect write(night, one_clock, " Ada Okafor ", false) == """
+  night.observer = " Ada Okafor "
+  expect write(night, one_clock, false) == """
     LAMPLIGHTERS' VARIABLE STAR ASSOCIATION
     Observer  Ada Okafor
     Night     11–12 December 2026, clock on UTC+1
@@ -48,8 +49,8 @@ test "an entry in the future is counted among those left out" {
     == ["The night's date is in doubt.", "Left out: 1 of 2 entries in the log."]
 }
 
-expect write(night_of([]), one_clock, "", false).contains("Observer  (not given)")
-expect write(night_of([]), one_clock, "", false).contains("There's nothing to report yet.")
+expect write(night_of([]), one_clock, false).contains("Observer  (not given)")
+expect write(night_of([]), one_clock, false).contains("There's nothing to report yet.")
 
 // The rest of this file is a plain model of the report, written from README.md. It goes from typed
 // lines to printed rows, and so covers the reading and the printing, where the proofs stop. It has
@@ -207,7 +208,7 @@ test "typed lines give the rows that a plain model does" (
 
   rows =
     plain_groups(looks).map(group => plain_row(group, plain_gap(group, looks), evening, offset))
-  printed = write(log, one_clock, "", false)
+  printed = write(log, one_clock, false)
     .lines()
     .filter(line => Star.all.any(it => line.starts_with(it.short)))
   expect printed.map(modeled_part) == rows.sorted_by(row => row.0).map(row => row.1)

@@ -33,7 +33,7 @@ pub view NightHeader() {
       <label>
         "Observer"
         <input
-          value={logbook.observer}
+          value={@night.observer else ""}
           on.input={logbook.set_observer(value)}
           autocomplete="name"
           placeholder="Your name"

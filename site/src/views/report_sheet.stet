@@ -6,7 +6,7 @@ import ../logbook
 import ../rules/report
 
 pub view ReportSheet() {
-  live text = report.write(logbook.current, logbook.zone, logbook.observer, logbook.is_example)
+  live text = report.write(logbook.current, logbook.zone, logbook.is_example)
   live is_empty = report.lines_of(logbook.current).is_empty()
 
   action copy_report() {
