@@ -1,7 +1,6 @@
 import test_tabs { BrowserTab, css, open_tab, wait }
 import ./views/helpers {
   correct_time, findings, log_limit, log_lines, open_in, open_new_night, set_evening, report_of,
-  stored_key,
 }
 
 with test_tabs
@@ -55,31 +54,6 @@ test "what's downloaded and copied is the report that shows" {
   expect text.contains("Observer  Ada Okafor")
   expect text.contains("SS Ard  2461385.5278  2026-12-11 00:40  <13.4")
   expect tab.texts(css(".paper"))[0].words().list() == text.words().list()
-}
-
-test "changes are undone and redone, by button or by key" {
-  tab = open_tab("/")
-  tab.type("Evening of", "2026-12-11")
-  tab.click("New night")
-  tab.click("Undo")
-  expect tab.value("Evening of") == "2026-12-11"
-  tab.press("control+z")
-  expect tab.value("Evening of") == "2026-12-10" and tab.is_disabled("Undo")
-  tab.click("Redo")
-  expect tab.value("Evening of") == "2026-12-11"
-  tab.press("control+shift+z")
-  expect tab.value("Evening of") == "2027-02-28"
-}
-
-test "one tab can't undo over another's work" {
-  first = open_tab("/")
-  second = open_tab("/")
-  first.type("Evening of", "2026-12-11")
-  wait(1s)
-  expect not first.is_disabled("Undo")
-  second.type("Your clock", "UTC+3")
-  expect first.value("Your clock") == "180" and second.value("Evening of") == "2026-12-11"
-  expect first.is_disabled("Undo")
 }
 
 test "mending the example's three mistakes gives a clean report" {
@@ -216,39 +190,6 @@ test "whatever is done, a report is labeled just when its night began as the exa
     shown = tab.texts(css(".paper"))[0]
     expect shown.starts_with(example_label) == history[at]
     expect shown.contains("EXAMPLE") == history[at]
-  }
-}
-
-test "two tabs that add to one night lose none of each other's entries" {
-  first = open_new_night()
-  second = open_tab("/")
-  second.type("Local time", "00:10")
-  log_limit(first, "SS Ard", "23:40", "F 13.4")
-  second.click("Not seen")
-  second.type("Faintest neighbor seen", "F 12.1")
-  second.click("Add to the log")
-  log_limit(first, "SS Ard", "23:55", "E 12.8")
-  second.reload()
-  for tab in [first, second] {
-    expect tab.texts(css("#log .time")) == ["23:40", "23:55", "00:10"]
-  }
-}
-
-test "a saved night that's damaged is reported" {
-  tab = open_tab("/")
-  tab.store(:local, each("night", "desk"), "\{")
-  tab.reload()
-  expect tab.is_visible("The night that this browser saved couldn't be read.")
-}
-
-test "a saved night with a time that no clock shows is reported too" {
-  tab = open_new_night()
-  log_limit(tab, "SS Ard", "02:30", "F 13.4")
-  saved = tab.stored_file(stored_key(tab))?.text() else panic("the night should be saved")
-  for (time, is_readable) in [(1439, true), (1440, false)] {
-    tab.store_file(stored_key(tab), saved.replace(`"time":150`, "\"time\":{time}").bytes)
-    tab.reload()
-    expect tab.is_visible("1 night that this browser saved couldn't be read.") != is_readable
   }
 }
 

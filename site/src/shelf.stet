@@ -5,7 +5,7 @@ import storage
 import extra/undo
 import ./old_saves
 import ./rules/example { example_night }
-import ./rules/season { Log, Season, example_desk }
+import ./rules/season { Desk, Log, Season, example_desk }
 
 var history = undo.History<Season>.new(max_steps: 200)
 
@@ -41,23 +41,29 @@ task load {
   if old_saves.only_night == found { old_saves.forget_only_night() }
 }
 
-// Makes a change as one step that can be undone. Typing that follows typing shares its step.
+// Makes a change as one step that can be undone.
 pub fn change(is_typing: Bool = false, make_change: fn(edit Season)) {
-  var before = copy @season
-
-  // The empty log that stands in for a night which couldn't be read mustn't be saved over it.
-  if before.desk.id is some(id)
-      and not before.kept.has(id)
-      and (@records.is_unavailable or @records.unreadable.has(id)) {
-    before = Season(before.kept, season.Desk { ..before.desk, id: page.uuid() })
-  }
-
+  before = clear_of_unreadable(@season)
   var after = copy before
   make_change(edit after)
   if after == before { return }
+  record_step(before, is_typing)
+  save(after)
+}
+
+// The empty log that stands in for a night which couldn't be read mustn't be saved over it, so it's
+// given an id of its own.
+fn clear_of_unreadable(take found: Season) -> Season {
+  id = found.desk.id else return found
+  is_unreadable = @records.is_unavailable or @records.unreadable.has(id)
+  if found.kept.has(id) or not is_unreadable { return found }
+  Season(found.kept, Desk { ..found.desk, id: page.uuid() })
+}
+
+// Typing that follows typing shares its step.
+fn record_step(take before: Season, is_typing: Bool) {
   if not (is_typing and @is_step_typed and @can_undo) { @history.record(before) }
   @is_step_typed = is_typing
-  save(after)
 }
 
 // Only the nights that differ are written, and they're stored all or none.
