@@ -5,9 +5,8 @@ import ./clock
 import ./curve { Point }
 import ./dates { DateDoubt }
 import ./jump { Jump }
+import ./keys
 import ./night { Entry, Night, Zone }
-import ./notebook
-import ./report
 import ./seam
 import ./season { Season }
 import ./series { Series, look_at, series_of }
@@ -200,7 +199,7 @@ fn Finding.is_open(self, night: Night) -> Bool {
 
 pub fn Finding.entries(self) -> List<Entry> {
   match self {
-    :date(doubt) => if doubt.reason is :future(entries) { entries } else { [] }
+    :date(doubt) => doubt.early_entries()
     :daytime(entry) | :reversed(entry, _) => [entry]
     :disagreement(series) => series.entries()
     :surprise(_, missed) => missed.flat_map(series => series.entries())
@@ -209,24 +208,15 @@ pub fn Finding.entries(self) -> List<Entry> {
   }
 }
 
-// A key spells out the facts behind a finding, so one that was overruled returns if they change.
+// This is what's saved when the finding is overruled.
 pub fn Finding.key(self, night: Night) -> Text {
-  kind = match self {
-    :date(_) => "date {night.evening}"
-    :daytime(_) => "daytime"
-    :reversed(_, _) => "reversed"
-    :disagreement(_) => "disagreement"
-    :surprise(_, _) => "surprise {night.evening} {clock.offset_text(night.offset)}"
-    :same_evening(others) => "same evening {night.evening} {others.join(" ")}"
-    :jump(it) => return "jump: {facts_of(it.earlier)}, {facts_of(it.later)}"
+  match self {
+    :date(doubt) => keys.date(night, doubt.early_entries())
+    :daytime(entry) => keys.daytime(entry)
+    :reversed(entry, _) => keys.reversed(entry)
+    :disagreement(_) => keys.disagreement(@entries())
+    :surprise(_, _) => keys.surprise(night, @entries())
+    :same_evening(others) => keys.same_evening(night, others)
+    :jump(it) => keys.jump((it.earlier.evening, it.earlier.line), (it.later.evening, it.later.line))
   }
-
-  facts = @entries().map(entry => "{entry.id} {notebook.write_line(entry.seen)}")
-  "{kind}: {facts.join(", ")}"
-}
-
-// A line is known by what the report says of it, since a join gives its entries new ids.
-fn facts_of(point: Point) -> Text {
-  neighbors = report.neighbors(point.line).map(letter => letter.label).join("")
-  "{point.evening} {point.instant} {point.magnitude} {point.line.outcome().count} {neighbors}"
 }

@@ -1,4 +1,5 @@
 import ./helpers { evening, next_noon, night_of, one_clock, season_of }
+import ./notebook
 
 fn overrule_all(edit night: Night) {
   for finding in open_findings(night, one_clock) { night.accepted.push(finding.key(night)) }

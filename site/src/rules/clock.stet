@@ -144,7 +144,7 @@ pub fn universal_text(instant: Instant) -> Text {
   "{time.date(moment_of(instant))} {time_text(instant)}"
 }
 
-// Such as "UTC+1" or "UTC-3:30".
+// Such as "UTC+1" or "UTC-3:30". Saved keys quote this, so its wording must never change.
 pub fn offset_text(offset: Offset) -> Text {
   if offset == 0 { return "UTC" }
   sign = if offset < 0 { "-" } else { "+" }

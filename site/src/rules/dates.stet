@@ -18,6 +18,10 @@ pub type Reason =
 
 pub data DateDoubt { reason: Reason, suggestion: Evening? }
 
+pub fn DateDoubt.early_entries(self) -> List<Entry> {
+  if @reason is :future(entries) { entries } else { [] }
+}
+
 pub fn doubt_about(night: Night, zone: Zone) -> DateDoubt? {
   claim if result?.suggestion is some(other) {
     other != night.evening and calendar_problem(night.moved_to(other, zone)) is none

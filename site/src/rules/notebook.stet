@@ -39,6 +39,7 @@ pub fn parse_line(line: Str) -> Observation {
   Observation { star, time, sighting }
 }
 
+// Saved keys quote this, so its wording must never change.
 pub fn write_line(seen: Observation) -> Text {
   "{seen.star.short} {clock.time_text(seen.time)} {seen.sighting.notation()}"
 }

@@ -168,7 +168,7 @@ fn cells(series: Series) -> List<Text> {
     clock.universal_text(outcome.instant),
     magnitude_text(series),
     "{outcome.count}",
-    neighbors(series).map(letter => letter.label).join(""),
+    series.neighbors().map(letter => letter.label).join(""),
     remarks(series).join("; "),
   ]
 }
@@ -192,18 +192,6 @@ pub fn magnitude_text(series: Series) -> Text {
     :estimate(mean) => magnitude.in_tenths(mean) + (if series.is_sure() { "" } else { ":" })
     :limit(limit) => "<{magnitude.in_tenths(limit)}"
   }
-}
-
-// Only the neighbors that the magnitude rests on.
-pub fn neighbors(series: Series) -> List<Letter> {
-  reading = series.outcome().reading
-  used = series.looks.filter(look => if reading is :limit(_) {
-    look.reading == reading
-  } else {
-    look.was_seen()
-  })
-
-  Letter.all.filter(letter => used.any(look => look.entry.seen.sighting.uses(letter)))
 }
 
 fn remarks(series: Series) -> List<Text> {

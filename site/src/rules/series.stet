@@ -1,5 +1,5 @@
 // Repeated looks at one star, which are tested against each other and then reported as one.
-import ./chart { Star }
+import ./chart { Letter, Star }
 import ./clock { Instant, minutes_after_noon }
 import ./magnitude { Magnitude }
 import ./night { Entry, Night, each_entry_is_there_once }
@@ -171,6 +171,18 @@ pub fn Series.outcome(self) -> Outcome {
   outcome_of(@looks)
 }
 
+// Only the neighbors that the magnitude rests on.
+pub fn Series.neighbors(self) -> List<Letter> {
+  reading = @outcome().reading
+  used = @looks.filter(look => if reading is :limit(_) {
+    look.reading == reading
+  } else {
+    look.was_seen()
+  })
+
+  Letter.all.filter(letter => used.any(look => look.entry.seen.sighting.uses(letter)))
+}
+
 // The magnitude is the mean to the nearest tenth, and the time is the mean to the nearest minute.
 pub spec fn is_mean(outcome: Outcome, estimates: [Look]) -> Bool {
   count = estimates.size
@@ -270,8 +282,8 @@ pub proof fn a_limit_never_enters_an_average(looks: [Look]) {
 pub proof fn an_average_stays_between_its_neighbors(
   estimates: [Magnitude],
   star: Star,
-  brighter: chart.Letter,
-  fainter: chart.Letter,
+  brighter: Letter,
+  fainter: Letter,
 ) {
   require not estimates.is_empty()
   require every it in estimates {

@@ -27,7 +27,7 @@ pub view JumpCard(jump: Jump) {
 }
 
 view Line(name: Str, point: Point) {
-  neighbors = report.neighbors(point.line).map(letter => point.line.star.label_of(letter))
+  neighbors = point.line.neighbors().map(letter => point.line.star.label_of(letter))
 
   <p class="compared">
     "{name}: "
