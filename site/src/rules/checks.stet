@@ -33,7 +33,7 @@ pub fn open_findings(night: Night, zone: Zone) -> List<Finding> {
   }
 
   var findings = List<Finding>()
-  if open_date_doubt(night, zone) is some(doubt) { findings.push(:date(doubt)) }
+  if dates.open_doubt(night, zone) is some(doubt) { findings.push(:date(doubt)) }
   is_date_in_doubt = not findings.is_empty()
 
   findings.append(slips(night))
@@ -87,40 +87,6 @@ spec fn insists_on(findings: [Finding], entry: Entry, night: Night) -> Bool {
   any finding in findings {
     finding.entries().has(entry) and not finding.can_be_overruled(night)
   }
-}
-
-pub fn open_date_doubt(night: Night, zone: Zone) -> DateDoubt? {
-  claim every entry in night.entries {
-    if night.is_in_future(entry) and is_evidence(entry, night) {
-      result is some(doubt) and doubt.reason is :future(early) and early.has(entry)
-    }
-  }
-
-  // A night that was typed up a month late or more is questioned, until the observer stands by it.
-  spec evidence = night.entries.filter(entry => is_evidence(entry, night))
-  claim if not evidence.is_empty()
-      and evidence.all(entry => entry.typed_at - night.instant_of(entry) >= 31 * 24 * 60) {
-    result is not none
-      or night.accepted.has(
-        Finding.date(DateDoubt { reason: :forecast, suggestion: none }).key(night)
-      )
-  }
-
-  doubt = try dates.doubt_about(night, zone)
-  if Finding.date(doubt).is_open(night) { doubt } else { none }
-}
-
-// An entry bears on the date if it's at night, or if the observer has said that it was dark.
-pub spec fn is_evidence(entry: Entry, night: Night) -> Bool {
-  not entry.is_set_aside
-    and (not clock.is_daytime(entry.seen.time)
-      or night.accepted.has(Finding.daytime(entry).key(night)))
-}
-
-// A time in daylight may be twelve hours out, until the observer says that it was dark. Their word
-// holds on any date, even one that would put the look in the future.
-pub fn is_hour_in_doubt(entry: Entry, night: Night) -> Bool {
-  clock.is_daytime(entry.seen.time) and not night.accepted.has(Finding.daytime(entry).key(night))
 }
 
 fn slips(night: Night) -> List<Finding> {
@@ -184,7 +150,7 @@ pub fn suspicions(findings: [Finding], star: Star) -> List<Cause> {
 // The observer may stand by something that's unlikely, but not by something that's impossible.
 pub fn Finding.can_be_overruled(self, night: Night) -> Bool {
   match self {
-    :date(doubt) => doubt.reason is not :future(_)
+    :date(doubt) => doubt.can_be_overruled()
     :daytime(entry) => not night.is_in_future(entry)
     :reversed(_, _) => false
     :disagreement(_) | :surprise(_, _) | :same_evening(_) | :jump(_) => true
@@ -210,13 +176,17 @@ pub fn Finding.entries(self) -> List<Entry> {
 
 // This is what's saved when the finding is overruled.
 pub fn Finding.key(self, night: Night) -> Text {
+  // These two are the very keys that `dates` looks for.
+  claim if self is :daytime(entry) { result == keys.daytime(entry) }
+  claim if self is :date(doubt) and doubt.can_be_overruled() { result == keys.date(night, []) }
+
   match self {
-    :date(doubt) => keys.date(night, doubt.early_entries())
+    :date(doubt) => doubt.key(night)
     :daytime(entry) => keys.daytime(entry)
     :reversed(entry, _) => keys.reversed(entry)
     :disagreement(_) => keys.disagreement(@entries())
     :surprise(_, _) => keys.surprise(night, @entries())
     :same_evening(others) => keys.same_evening(night, others)
-    :jump(it) => keys.jump((it.earlier.evening, it.earlier.line), (it.later.evening, it.later.line))
+    :jump(it) => keys.jump(it.earlier.evening, it.earlier.line, it.later.evening, it.later.line)
   }
 }

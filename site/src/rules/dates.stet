@@ -1,8 +1,8 @@
 // Catches a night that's been given the wrong date, and guesses the right one.
 import time
-import ./checks { is_evidence, is_hour_in_doubt }
 import ./clock { Evening }
 import ./forecast
+import ./keys
 import ./night { Entry, Night, Zone }
 import ./series { Series, series_of }
 
@@ -20,6 +20,30 @@ pub data DateDoubt { reason: Reason, suggestion: Evening? }
 
 pub fn DateDoubt.early_entries(self) -> List<Entry> {
   if @reason is :future(entries) { entries } else { [] }
+}
+
+pub fn DateDoubt.can_be_overruled(self) -> Bool { @reason is not :future(_) }
+
+pub fn DateDoubt.key(self, night: Night) -> Text { keys.date(night, @early_entries()) }
+
+// The doubt about the date, unless the observer has overruled it.
+pub fn open_doubt(night: Night, zone: Zone) -> DateDoubt? {
+  claim every entry in night.entries {
+    if night.is_in_future(entry) and is_evidence(entry, night) {
+      result is some(doubt) and doubt.reason is :future(early) and early.has(entry)
+    }
+  }
+
+  // A night that was typed up a month late or more is questioned, until the observer stands by it.
+  spec evidence = night.entries.filter(entry => is_evidence(entry, night))
+  claim if not evidence.is_empty()
+      and evidence.all(entry => entry.typed_at - night.instant_of(entry) >= 31 * 24 * 60) {
+    result is not none or night.accepted.has(keys.date(night, []))
+  }
+
+  doubt = try doubt_about(night, zone)
+  is_overruled = doubt.can_be_overruled() and night.accepted.has(doubt.key(night))
+  if is_overruled { none } else { doubt }
 }
 
 pub fn doubt_about(night: Night, zone: Zone) -> DateDoubt? {
@@ -59,6 +83,18 @@ pub fn doubt_about(night: Night, zone: Zone) -> DateDoubt? {
 
   if fitting is none or surprises(night).is_empty() { return none }
   DateDoubt { reason: :forecast, suggestion: fitting }
+}
+
+// An entry bears on the date if it's at night, or if the observer has said that it was dark.
+spec fn is_evidence(entry: Entry, night: Night) -> Bool {
+  not entry.is_set_aside
+    and (not clock.is_daytime(entry.seen.time) or night.accepted.has(keys.daytime(entry)))
+}
+
+// A time in daylight may be twelve hours out, until the observer says that it was dark. Their word
+// holds on any date, even one that would put the look in the future.
+fn is_hour_in_doubt(entry: Entry, night: Night) -> Bool {
+  clock.is_daytime(entry.seen.time) and not night.accepted.has(keys.daytime(entry))
 }
 
 // The series that miss their forecasts, leaving out those that are already suspect.

@@ -25,9 +25,13 @@ pub fn same_evening(night: Night, others: [Text]) -> Text {
   "same evening {night.evening} {others.join(" ")}: "
 }
 
-// Each line comes with its night's evening.
-pub fn jump(earlier: (Evening, Series), later: (Evening, Series)) -> Text {
-  "jump: {reported(earlier.0, earlier.1)}, {reported(later.0, later.1)}"
+pub fn jump(
+  earlier_evening: Evening,
+  earlier: Series,
+  later_evening: Evening,
+  later: Series,
+) -> Text {
+  "jump: {reported(earlier_evening, earlier)}, {reported(later_evening, later)}"
 }
 
 fn listed(entries: [Entry]) -> Text {

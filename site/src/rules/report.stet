@@ -1,7 +1,7 @@
 // The one report that goes to the association.
 import ./chart { Letter }
-import ./checks
 import ./clock { minutes_after_noon }
+import ./dates
 import ./forecast
 import ./magnitude
 import ./night { Entry, Night, Observation, Zone }
@@ -210,7 +210,7 @@ fn remarks(series: Series) -> List<Text> {
 
 fn notes(night: Night, zone: Zone) -> List<Text> {
   var found = List<Text>()
-  if checks.open_date_doubt(night, zone) is not none { found.push("The night's date is in doubt.") }
+  if dates.open_doubt(night, zone) is not none { found.push("The night's date is in doubt.") }
   left_out = night.entries.count(entry => look_at(night, entry) is none)
   if left_out > 0 {
     found.push(

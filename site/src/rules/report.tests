@@ -1,4 +1,5 @@
 import ./chart { Star }
+import ./checks
 import ./clock { ClockTime, Evening, Offset }
 import ./helpers { next_noon, night_of, one_clock, only_series }
 import ./sighting { Sighting }

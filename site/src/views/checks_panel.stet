@@ -1,7 +1,6 @@
 // What the checks have found, and a way to mend each thing.
 import icons { Icon }
 import ../logbook
-import ../rules/checks { Finding }
 import ../rules/chart { Star }
 import ../rules/clock
 import ../rules/dates { DateDoubt }
