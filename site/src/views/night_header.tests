@@ -1,7 +1,32 @@
-import test_tabs { BrowserTab, css, open_tab }
-import ./helpers { log_lines, log_night, open_night, report_of, set_evening }
+import test_tabs { BrowserTab, css, open_tab, wait }
+import ./helpers { log_lines, log_night, open_new_night, open_night, report_of, set_evening }
 
 with test_tabs
+
+test "a date that's passed through while typing is never taken" {
+  tab = open_tab("/")
+  tab.type("Evening of", "2026-12-01")
+  wait(300ms)
+  set_evening(tab, "2026-12-11")
+  tab.click("Undo")
+  expect tab.value("Evening of") == "2026-12-10" and tab.is_disabled("Undo")
+}
+
+test "a date that's still being typed isn't given to the next night that's opened" {
+  first = open_new_night()
+  second = open_tab("/")
+  first.type("Evening of", "2027-02-20")
+  second.click("New night")
+  wait(1s)
+  expect first.value("Evening of") == "2027-02-28" and second.value("Evening of") == "2027-02-28"
+}
+
+test "a date that's cleared leaves the night as it was" {
+  tab = open_tab("/")
+  tab.type("Evening of", "")
+  tab.focus("Observer")
+  expect tab.value("Evening of") == "2026-12-10" and tab.is_disabled("Undo")
+}
 
 // The name on the report of each of the first nights in "My nights".
 fn names(tab: BrowserTab, count: Int) -> List<Text> {
