@@ -5,7 +5,7 @@ with test_tabs
 
 test "a new night asks nothing, and leaves the last one saved" {
   tab = open_tab("/")
-  log_night(tab, 20, ["SS Ard 01:30 <F"])
+  log_night(tab, "2027-02-20", ["SS Ard 01:30 <F"])
   key = stored_key(tab)
   saved = tab.stored_file(key)
   tab.click("New night")

@@ -1,4 +1,4 @@
-fn evening(text: Str) -> Evening { time.Date.parse(text) else panic("that isn't a date") }
+import ./helpers { evening }
 
 fn at(date: Str, clock: Str, offset: Offset) -> Instant {
   instant_of(evening(date), parse_time(clock) else panic("that isn't a time"), offset)

@@ -28,6 +28,13 @@ pub fn night_of(
   night
 }
 
+// A night that was typed up long afterward, so that nothing in it is in the future.
+pub fn night_on(date: Str, lines: [Str], offset: clock.Offset = 0) -> Night {
+  var night = night_of(lines, on: date, typed_at: 1_000_000_000)
+  night.offset = offset
+  night
+}
+
 pub fn only_series(lines: [Str]) -> Series {
   [only] = series_of(night_of(lines)) else panic("these should be one series")
   only

@@ -1,14 +1,5 @@
-import ./helpers { night_of, season_of }
+import ./helpers { night_on, season_of }
 import ./night { Night }
-import ./clock
-
-// A night of February 2027, typed up at 09:00 on 1 March.
-fn on(day: Int, lines: [Str], offset: clock.Offset = 0) -> Night {
-  typed_at = clock.instant_of(helpers.evening("2027-02-28"), 9 * 60, 0)
-  var night = night_of(lines, on: "2027-02-{day.zero_pad(2)}", typed_at: typed_at)
-  night.offset = offset
-  night
-}
 
 // The two magnitudes of each jump to a line of the last night.
 fn jumps(nights: [Night]) -> List<Text> {
@@ -18,39 +9,43 @@ fn jumps(nights: [Night]) -> List<Text> {
 
 test "only sure lines are held against each other, and just what's allowed passes" {
   between = each(
-    on(26, []),
-    on(26, ["R Luc 22:00 <E"]),
-    on(26, ["R Luc 22:00 E1V11F", "R Luc 22:05 E6V6F"]),
+    night_on("2027-02-26", []),
+    night_on("2027-02-26", ["R Luc 22:00 <E"]),
+    night_on("2027-02-26", ["R Luc 22:00 E1V11F", "R Luc 22:05 E6V6F"]),
   )
-  first = on(24, ["R Luc 22:00 E5V7F"])
-  expect jumps([first, between, on(28, ["R Luc 22:00 E11V1F"])]) == ["11.40 12.00"]
-  expect jumps([first, between, on(28, ["R Luc 22:00 E10V2F"])]).is_empty()
-  expect jumps([on(25, ["R Luc 22:00 E12V0F"]), between]).is_empty()
+  first = night_on("2027-02-24", ["R Luc 22:00 E5V7F"])
+  expect jumps([first, between, night_on("2027-02-28", ["R Luc 22:00 E11V1F"])]) == ["11.40 12.00"]
+  expect jumps([first, between, night_on("2027-02-28", ["R Luc 22:00 E10V2F"])]).is_empty()
+  expect jumps([night_on("2027-02-25", ["R Luc 22:00 E12V0F"]), between]).is_empty()
 }
 
 test "evenings are compared up to ten days apart, whatever the times in them" {
   (first, second) = each(("22:00", "22:00"), ("19:00", "05:00"), ("05:00", "19:00"))
-  last = on(28, ["R Luc {second} E10V2F"])
-  expect jumps([on(18, ["R Luc {first} E1V11F"]), last]) == ["11.00 11.90"]
-  expect jumps([on(17, ["R Luc {first} E1V11F"]), last]).is_empty()
+  last = night_on("2027-02-28", ["R Luc {second} E10V2F"])
+  expect jumps([night_on("2027-02-18", ["R Luc {first} E1V11F"]), last]) == ["11.00 11.90"]
+  expect jumps([night_on("2027-02-17", ["R Luc {first} E1V11F"]), last]).is_empty()
 }
 
 test "only the latest line counts, and on a tie the one that differs most" {
   (near, far) = (["R Luc 22:00 E11V1F"], ["R Luc 22:00 E1V11F"])
-  last = on(28, ["R Luc 22:00 E11V1F"])
-  expect jumps([on(26, far), on(27, near), last]).is_empty()
-  expect jumps([on(27, far), on(27, near), last]) == ["11.00 12.00"]
-  expect jumps([on(27, near), on(27, far), last]) == ["11.00 12.00"]
-  expect jumps([on(28, far), last]).is_empty()
+  last = night_on("2027-02-28", ["R Luc 22:00 E11V1F"])
+  expect jumps([night_on("2027-02-26", far), night_on("2027-02-27", near), last]).is_empty()
+  expect jumps([night_on("2027-02-27", far), night_on("2027-02-27", near), last]) == ["11.00 12.00"]
+  expect jumps([night_on("2027-02-27", near), night_on("2027-02-27", far), last]) == ["11.00 12.00"]
+  expect jumps([night_on("2027-02-28", far), last]).is_empty()
 }
 
 test "a line of a later evening may be the earlier, on a clock far to the east" {
-  east = on(21, ["R Luc 19:00 E1V11F"], offset: 12 * 60)
-  expect jumps([east, on(20, ["R Luc 04:00 E5V7F"], offset: -10 * 60)]) == ["11.00 11.40"]
+  east = night_on("2027-02-21", ["R Luc 19:00 E1V11F"], offset: 12 * 60)
+  expect jumps([east, night_on("2027-02-20", ["R Luc 04:00 E5V7F"], offset: -10 * 60)])
+    == ["11.00 11.40"]
 }
 
 test "the other stars aren't checked this way" {
-  expect jumps([on(27, ["SS Ard 22:00 A1V1B"]), on(28, ["SS Ard 22:00 E1V1F"])]).is_empty()
+  expect jumps([
+    night_on("2027-02-27", ["SS Ard 22:00 A1V1B"]),
+    night_on("2027-02-28", ["SS Ard 22:00 E1V1F"]),
+  ]).is_empty()
 }
 
 type Small = Int where 0 <= it <= 3
@@ -69,7 +64,8 @@ fn Lone.order(self) -> Int {
 test "the jumps match a plain model" (others: Lones, last: Lone) {
   nights = (others + [last]).map(it => {
     sighting = if it.is_limit { Text("<E") } else { "E{it.tenths}V{12 - it.tenths}F" }
-    on(it.date(), ["R Luc {if it.is_late { "01:00" } else { "22:00" }} {sighting}"])
+    time = if it.is_late { "01:00" } else { "22:00" }
+    night_on("2027-02-{it.date()}", ["R Luc {time} {sighting}"])
   })
 
   before = others.filter(it => not it.is_limit and it.order() < last.order())

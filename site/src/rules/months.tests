@@ -1,16 +1,9 @@
 import random
 import ./chart { Star }
 import ./clock
-import ./helpers { evening, night_of, season_of }
+import ./helpers { night_on, season_of }
 import ./night { Night }
 import ./report
-
-// A night that was typed up long afterward, so that nothing in it is in the future.
-fn on(date: Str, lines: [Str], offset: clock.Offset = 0) -> Night {
-  var night = night_of(lines, on: date, typed_at: 1_000_000_000)
-  night.offset = offset
-  night
-}
 
 fn table_of(nights: [Night], star: Star = :ss_ardeae) -> List<Text> {
   rows = rows_of(curve.points_of(season_of(nights), star))
@@ -21,25 +14,25 @@ expect table_of([]).is_empty()
 
 test "a limit enters neither the mean nor the count, and a month of limits has no mean" {
   nights = [
-    on("2027-02-10", ["SS Ard 22:00 C0V7D", "SS Ard 23:00 <F"]),
-    on("2027-02-11", ["SS Ard 22:00 <A"]),
-    on("2027-01-10", ["SS Ard 22:00 <F", "SS Ard 23:00 <E"]),
+    night_on("2027-02-10", ["SS Ard 22:00 C0V7D", "SS Ard 23:00 <F"]),
+    night_on("2027-02-11", ["SS Ard 22:00 <A"]),
+    night_on("2027-01-10", ["SS Ard 22:00 <F", "SS Ard 23:00 <E"]),
   ]
   expect table_of(nights) == ["February 2027, 11.5, 1", "January 2027, Not seen, 0"]
 }
 
 test "the mean is of the reported tenths, and a half goes to the fainter" {
   // These are 11.45 and 11.35, whose own mean is 11.40. They're reported as 11.5 and 11.4.
-  night = on("2027-02-10", ["SS Ard 22:00 B13V1C", "SS Ard 23:00 B11V3C"])
+  night = night_on("2027-02-10", ["SS Ard 22:00 B13V1C", "SS Ard 23:00 B11V3C"])
   expect table_of([night]) == ["February 2027, 11.5, 2"]
 }
 
 test "a night is in its evening's month, whatever its clock, from the first evening to the last" {
   nights = [
-    on("2027-01-01", ["SS Ard 12:30 C0V7D"], offset: 14 * 60),
-    on("2999-12-31", ["SS Ard 03:00 B0V7C"]),
-    on("1900-01-01", ["SS Ard 22:00 A0V7B"]),
-    on("2026-12-31", ["SS Ard 23:00 D0V6E"], offset: -12 * 60),
+    night_on("2027-01-01", ["SS Ard 12:30 C0V7D"], offset: 14 * 60),
+    night_on("2999-12-31", ["SS Ard 03:00 B0V7C"]),
+    night_on("1900-01-01", ["SS Ard 22:00 A0V7B"]),
+    night_on("2026-12-31", ["SS Ard 23:00 D0V6E"], offset: -12 * 60),
   ]
   expect table_of(nights) == [
     "December 2999, 10.8, 1",
@@ -65,7 +58,7 @@ fn night_from(plain: Plain) -> Night {
     "{star} {clock.time_text(23 * 60 + 30 + 15 * look.slot)} {sighting}"
   })
 
-  on(dates[plain.date], lines.map(line => line[..]))
+  night_on(dates[plain.date], lines.map(line => line[..]))
 }
 
 // What the observer would get with a calculator, from the Mag column of the printed reports.

@@ -189,10 +189,10 @@ test "the form takes a space between digits only for the colon" {
 
 test "a correction isn't saved into another night, even one with the very same entry" {
   first = open_tab("/")
-  log_night(first, 20, ["SS Ard 22:00 <F"])
+  log_night(first, "2027-02-20", ["SS Ard 22:00 <F"])
   first.click("Correct SS Ard at 22:00")
   first.type(css("#corrected-time"), "23:00")
-  log_night(open_tab("/"), 21, ["SS Ard 22:00 <F"])
+  log_night(open_tab("/"), "2027-02-21", ["SS Ard 22:00 <F"])
   first.click("Save")
   expect first.has_text(css(".toasts"), "another night is open now")
   expect first.value("Evening of") == "2027-02-21" and first.texts(css("#log .time")) == ["22:00"]

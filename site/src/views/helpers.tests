@@ -44,11 +44,15 @@ pub fn correct_time(tab: BrowserTab, from: Str, to: Str) {
   tab.click("Save")
 }
 
-// Begins a night for that day of February 2027.
-pub fn log_night(tab: BrowserTab, day: Int, lines: [Str]) {
+pub fn log_night(tab: BrowserTab, evening: Str, lines: [Str]) {
   tab.click("New night")
-  set_evening(tab, "2027-02-{day.zero_pad(2)}")
+  set_evening(tab, evening)
   log_lines(tab, lines)
+}
+
+// The page only asks when it's leaving an example that has practice entries.
+pub fn clear_log_if_asked(tab: BrowserTab) {
+  if tab.is_visible("Clear the log") { tab.click("Clear the log") }
 }
 
 // Keeps a night without typing it, as another tab would.
@@ -77,11 +81,11 @@ pub fn rows(tab: BrowserTab) -> List<Text> {
 
 // Logs the 20th, the 27th and then the 24th, and gives their reports with the latest first.
 pub fn log_three_nights(tab: BrowserTab) -> List<Text> {
-  log_night(tab, 20, ["SS Ard 01:30 <F"])
+  log_night(tab, "2027-02-20", ["SS Ard 01:30 <F"])
   earliest = report_of(tab)
-  log_night(tab, 27, ["SS Ard 22:00 C0V7D", "SS Ard 22:05 C5V2D"])
+  log_night(tab, "2027-02-27", ["SS Ard 22:00 C0V7D", "SS Ard 22:05 C5V2D"])
   latest = report_of(tab)
-  log_night(tab, 24, ["SS Ard 23:50 B5V5C", "SS Ard 00:30 B3V4C"])
+  log_night(tab, "2027-02-24", ["SS Ard 23:50 B5V5C", "SS Ard 00:30 B3V4C"])
   [latest, report_of(tab), earliest]
 }
 

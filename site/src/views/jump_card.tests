@@ -7,8 +7,8 @@ const far = "R Luc is far from your last estimate"
 
 fn open_jump() -> BrowserTab {
   tab = open_tab("/")
-  log_night(tab, 24, ["R Luc 22:00 E5V7F"])
-  log_night(tab, 28, ["R Luc 22:00 E11V1F"])
+  log_night(tab, "2027-02-24", ["R Luc 22:00 E5V7F"])
+  log_night(tab, "2027-02-28", ["R Luc 22:00 E11V1F"])
   tab
 }
 
@@ -23,7 +23,9 @@ test "the later night gets the check, whichever was typed first, and its report 
   tab = open_tab("/")
   earlier = (24, "R Luc 22:00 E5V7F")
   later = (28, "R Luc 22:00 E11V1F")
-  for (day, line) in each([earlier, later], [later, earlier]) { log_night(tab, day, [line]) }
+  for (day, line) in each([earlier, later], [later, earlier]) {
+    log_night(tab, "2027-02-{day}", [line])
+  }
 
   expect my_nights(tab) == ["28 February – 1 March 2027: 1, 1", "24–25 February 2027: 1, 0"]
   open_night(tab, 0)
@@ -66,7 +68,7 @@ test "the check goes with the night that it was held against" {
 
 test "two lines of one night are held against each other, and reported as they are" {
   tab = open_tab("/")
-  log_night(tab, 28, ["R Luc 22:00 E1V9F", "R Luc 22:45 E10V0F"])
+  log_night(tab, "2027-02-28", ["R Luc 22:00 E1V9F", "R Luc 22:45 E10V0F"])
   expect findings(tab) == [far] and rows(tab) == ["22:00 11.0 1 EF", "22:45 12.1 1 EF"]
   expect tab.texts(css(".finding button")) == ["Correct the 22:45 entry", "It's what I saw"]
 }

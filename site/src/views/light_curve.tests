@@ -92,18 +92,14 @@ test "a mark gives the date of its noon in UT, wherever the observer is" {
   // Both are 22:00 UT on the 27th. Noon in UT is already the next day in Auckland.
   (zone, time) = each(("UTC", "22:00"), ("Pacific/Auckland", "11:00"))
   tab = open_in(zone)
-  log_night(tab, 27, ["R Luc {time} E5V7F"])
+  log_night(tab, "2027-02-27", ["R Luc {time} E5V7F"])
   expect tab.texts(css("#curve .julian")) == ["2461464", "2461465"]
   expect tab.texts(css("#curve .date")) == ["27 Feb 2027", "28 Feb 2027"]
 }
 
 test "on a phone every mark has its date, and no labels overlap" {
   tab = open_tab("/")
-  for date in ["2026-05-20", "2027-02-27"] {
-    tab.click("New night")
-    set_evening(tab, date)
-    log_lines(tab, ["R Luc 22:00 E5V7F"])
-  }
+  for date in ["2026-05-20", "2027-02-27"] { log_night(tab, date, ["R Luc 22:00 E5V7F"]) }
 
   for width in [320, 390] {
     tab.resize(width, 800)

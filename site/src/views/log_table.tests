@@ -46,7 +46,7 @@ test "removing the deeper limit leaves the other, and can be undone" {
 
 test "the log says Daytime even of looks that were dark and disagree" {
   tab = open_tab("/")
-  log_night(tab, 20, ["SS Ard 15:20 B5V5C", "SS Ard 15:49 B5V5C", "SS Ard 15:51 E5V5F"])
+  log_night(tab, "2027-02-20", ["SS Ard 15:20 B5V5C", "SS Ard 15:49 B5V5C", "SS Ard 15:51 E5V5F"])
   for _ in 0..3 {
     tab.click(css(".finding:first-child button", text: "It was dark"))
   }

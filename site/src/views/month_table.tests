@@ -14,25 +14,19 @@ fn by_month(tab: BrowserTab) -> List<Text> {
 
 fn has_table(tab: BrowserTab) -> Bool { tab.is_visible("By month") }
 
-fn log_on(tab: BrowserTab, date: Str, line: Str) {
-  tab.click("New night")
-  set_evening(tab, date)
-  log_lines(tab, [line])
-}
-
 test "each month has its row, whichever view the curve shows, and follows every change" {
   tab = open_tab("/")
-  log_night(tab, 10, ["R Luc 22:00 E5V7F"])
-  log_night(tab, 17, ["R Luc 22:00 E7V5F"])
-  log_night(tab, 24, ["R Luc 22:00 E8V4F"])
+  log_night(tab, "2027-02-10", ["R Luc 22:00 E5V7F"])
+  log_night(tab, "2027-02-17", ["R Luc 22:00 E7V5F"])
+  log_night(tab, "2027-02-24", ["R Luc 22:00 E8V4F"])
   february = "February 2027, 11.6, 3"
   expect has_table(tab) and by_month(tab) == [february]
   tab.type("Star to plot", "W Fusi")
   expect not has_table(tab)
   tab.type("Star to plot", "R Lucernae")
 
-  log_on(tab, "2027-01-20", "R Luc 22:00 E1V11F")
-  log_on(tab, "2027-01-31", "R Luc 01:00 E2V10F")
+  log_night(tab, "2027-01-20", ["R Luc 22:00 E1V11F"])
+  log_night(tab, "2027-01-31", ["R Luc 01:00 E2V10F"])
   january = "January 2027, 11.1, 2"
   expect by_month(tab) == [february, january]
   tab.click("New night")
@@ -57,11 +51,11 @@ test "each month has its row, whichever view the curve shows, and follows every 
 test "a line counts once whatever its N, and an uncertain one marks the mean" {
   tab = open_tab("/")
   tab.type("Star to plot", "SS Ardeae")
-  log_night(tab, 20, [
+  log_night(tab, "2027-02-20", [
     "SS Ard 22:00 B0V7C", "SS Ard 22:05 B1V6C", "SS Ard 22:10 B2V5C", "SS Ard 02:00 C7V0D",
   ])
   expect by_month(tab) == ["February 2027, 11.6, 2"]
-  log_night(tab, 27, ["SS Ard 22:00 C0V7D", "SS Ard 22:05 C5V2D"])
+  log_night(tab, "2027-02-27", ["SS Ard 22:00 C0V7D", "SS Ard 22:05 C5V2D"])
   expect by_month(tab) == ["February 2027, 11.6:, 3"]
   tab.click("Report as uncertain")
   expect by_month(tab) == ["February 2027, 11.6:, 3"]
@@ -77,13 +71,13 @@ test "neither the example nor a reversed scale gives a table" {
   }
 
   tab.type("Star to plot", "R Lucernae")
-  log_night(tab, 27, ["R Luc 22:00 F5V7E"])
+  log_night(tab, "2027-02-27", ["R Luc 22:00 F5V7E"])
   expect not has_table(tab)
 }
 
 test "a month in which the star was never seen has a row, but no mean" {
   tab = open_tab("/")
-  log_night(tab, 20, ["R Luc 22:00 <F"])
+  log_night(tab, "2027-02-20", ["R Luc 22:00 <F"])
   expect by_month(tab) == ["February 2027, Not seen, 0"]
   log_lines(tab, ["R Luc 02:00 E5V7F"])
   expect by_month(tab) == ["February 2027, 11.4, 1"]

@@ -65,7 +65,7 @@ test "deleting the open night leaves an empty log, and Undo steps back through i
 test "the example is never listed, and opening a night asks before it drops practice entries" {
   tab = open_tab("/")
   expect my_nights(tab).is_empty()
-  log_night(tab, 20, ["SS Ard 01:30 <F"])
+  log_night(tab, "2027-02-20", ["SS Ard 01:30 <F"])
   tab.click("New night")
   tab.click("open the example night")
   log_lines(tab, ["SS Ard 03:10 B5V5C"])
@@ -81,7 +81,7 @@ test "the example is never listed, and opening a night asks before it drops prac
 
 test "a night that can't be read costs no other" {
   tab = open_tab("/")
-  log_night(tab, 22, ["SS Ard 01:30 <F"])
+  log_night(tab, "2027-02-22", ["SS Ard 01:30 <F"])
   key = stored_key(tab)
   _ = log_three_nights(tab)
   tab.store_file(key, "\{".bytes)
@@ -94,7 +94,7 @@ test "a night that can't be saved is reported, costs no other, and is saved once
   tab = open_tab("/")
   _ = log_three_nights(tab)
   tab.set_storage_full(true)
-  log_night(tab, 10, ["SS Ard 01:30 <F"])
+  log_night(tab, "2027-02-10", ["SS Ard 01:30 <F"])
   expect tab.is_visible("Your changes couldn't be saved on this device.")
   expect my_nights(open_tab("/")) == three_nights
   tab.set_storage_full(false)
@@ -106,8 +106,8 @@ test "a night that can't be saved is reported, costs no other, and is saved once
 
 test "two tabs that each begin a night lose neither, and can't undo each other's" {
   (first, second) = (open_tab("/"), open_tab("/"))
-  log_night(first, 20, ["SS Ard 01:30 <F"])
-  log_night(second, 24, ["SS Ard 23:50 B5V5C", "SS Ard 00:30 B3V4C"])
+  log_night(first, "2027-02-20", ["SS Ard 01:30 <F"])
+  log_night(second, "2027-02-24", ["SS Ard 23:50 B5V5C", "SS Ard 00:30 B3V4C"])
   expect first.is_disabled("Undo")
   for tab in [first, second] { expect my_nights(tab) == three_nights[1..] }
 }

@@ -42,7 +42,7 @@ test "each night keeps its own observer, through a reload, a join and its Undo" 
   tab.type("Observer", "Ada")
   tab.click("New night")
   expect tab.value("Observer") == "Ada"
-  for day in [20, 21] { log_night(tab, day, ["SS Ard 22:00 B5V5C"]) }
+  for day in [20, 21] { log_night(tab, "2027-02-{day}", ["SS Ard 22:00 B5V5C"]) }
 
   tab.type("Observer", "Ben")
   expect names(tab, 2) == ["Ben", "Ada"]
@@ -61,7 +61,7 @@ test "each night keeps its own observer, through a reload, a join and its Undo" 
 
 test "typing a name is one step of Undo, and never part of another" {
   tab = open_tab("/")
-  log_night(tab, 20, ["SS Ard 22:00 B5V5C"])
+  log_night(tab, "2027-02-20", ["SS Ard 22:00 B5V5C"])
   tab.type("Observer", "Ada Okafor")
   log_lines(tab, ["SS Ard 23:00 <F"])
   tab.type("Observer", "Ben")
@@ -79,7 +79,7 @@ test "typing a name is one step of Undo, and never part of another" {
 
 test "two tabs that each type a name show the last, and it can be undone" {
   first = open_tab("/")
-  log_night(first, 20, ["SS Ard 22:00 B5V5C"])
+  log_night(first, "2027-02-20", ["SS Ard 22:00 B5V5C"])
   second = open_tab("/")
   first.type("Observer", "Ada")
   second.type("Observer", "Ben")

@@ -1,7 +1,7 @@
 import test_tabs { BrowserTab, css, open_tab }
 import ../rules/helpers as rules { next_noon, night_of }
 import ../rules/night { Observation }
-import ./helpers { log_lines, log_night, open_night, set_evening, store_night }
+import ./helpers { clear_log_if_asked, log_lines, log_night, open_night, set_evening, store_night }
 
 with test_tabs
 
@@ -71,7 +71,7 @@ test "whatever is done, a report is labeled just when its night began as the exa
       :move => set_evening(tab, "2026-11-1{i}")
       :new_night => {
         tab.click("New night")
-        if tab.is_visible("Clear the log") { tab.click("Clear the log") }
+        clear_log_if_asked(tab)
         is_example = false
       }
       :open_example => {
@@ -125,7 +125,7 @@ fn expect_whole_on_paper(tab: BrowserTab) {
 
 test "long remarks and a long name are printed in full, and are downloaded unbroken" {
   tab = open_tab("/")
-  log_night(tab, 20, ["SS Ard 15:10 <F", "SS Ard 15:35 <F", "SS Ard 15:45 B5V5C"])
+  log_night(tab, "2027-02-20", ["SS Ard 15:10 <F", "SS Ard 15:35 <F", "SS Ard 15:45 B5V5C"])
   tab.type("Observer", "W".repeat(60))
   tab.click("Download")
   lines = tab.downloads()[0].text().lines()
@@ -158,14 +158,14 @@ test "any night's report is printed whole, under a name of any length" (
 
 test "the report is what's printed, whichever dialog is open" {
   tab = open_tab("/")
-  log_night(tab, 20, ["SS Ard 22:00 B5V5C"])
+  log_night(tab, "2027-02-20", ["SS Ard 22:00 B5V5C"])
   tab.click(each("My nights", "Type several lines", "Correct SS Ard at 22:00"))
   expect_whole_on_paper(tab)
 }
 
 test "the report is only said to be marked for a check that's about its own night" {
   tab = open_tab("/")
-  for _ in 0..2 { log_night(tab, 20, ["SS Ard 22:00 B5V5C"]) }
+  for _ in 0..2 { log_night(tab, "2027-02-20", ["SS Ard 22:00 B5V5C"]) }
 
   expect tab.is_visible("1 check is still open.")
     and not tab.has_text(css("#report"), "marked below")

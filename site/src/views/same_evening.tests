@@ -11,9 +11,9 @@ const two_logs = "Two logs for one evening"
 // Leaves the second log open. It's row 0 of "My nights", and the first is row 1.
 fn open_two_logs(second_clock: Str) -> BrowserTab {
   tab = open_tab("/")
-  log_night(tab, 28, ["SS Ard 23:50 B5V5C", "R Luc 22:00 E5V7F"])
+  log_night(tab, "2027-02-28", ["SS Ard 23:50 B5V5C", "R Luc 22:00 E5V7F"])
   tab.click("Set aside R Luc at 22:00")
-  log_night(tab, 28, ["SS Ard 00:10 E5V5F", "R Luc 22:00 E5V7F"])
+  log_night(tab, "2027-02-28", ["SS Ard 00:10 E5V5F", "R Luc 22:00 E5V7F"])
   tab.type("Your clock", second_clock)
   tab
 }
@@ -62,9 +62,9 @@ test "logs on different clocks can only be kept, and that holds until there's an
 
 test "a join takes every log that's on the same clock, and no other" {
   tab = open_two_logs("UTC+1")
-  log_night(tab, 27, ["SS Ard 01:00 <A"])
+  log_night(tab, "2027-02-27", ["SS Ard 01:00 <A"])
   tab.type("Your clock", "UTC")
-  log_night(tab, 28, ["SS Ard 02:00 <A"])
+  log_night(tab, "2027-02-28", ["SS Ard 02:00 <A"])
   tab.click("New night")
   expect tab.has_text(css(".finding"), "Only those on UTC would be joined.")
   tab.click("Join them")
@@ -89,7 +89,7 @@ test "an entry that was in the future still is after a join" {
 test "a join asks again what was overruled in the other log, and not in the open one" {
   tab = open_tab("/")
   for line in ["SS Ard 07:10 <F", "SS Ard 08:10 <F"] {
-    log_night(tab, 28, [line])
+    log_night(tab, "2027-02-28", [line])
     tab.click("It was dark")
   }
 

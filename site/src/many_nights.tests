@@ -3,7 +3,7 @@ import test_tabs { BrowserTab, css, open_tab }
 import ./rules/clock
 import ./rules/helpers { evening, night_of }
 import ./views/helpers as views {
-  delete_night, log_lines, my_nights, open_night, set_evening, store_night,
+  clear_log_if_asked, delete_night, log_lines, my_nights, open_night, set_evening, store_night,
 }
 
 with test_tabs
@@ -51,13 +51,13 @@ fn take_step(tab: BrowserTab, edit model: Model, step: Step) {
   match step {
     :new_night | :example => {
       tab.click("New night")
-      if tab.is_visible("Clear the log") { tab.click("Clear the log") }
+      clear_log_if_asked(tab)
       model.begin()
     }
     :open(row) => {
       model.open = model.listed().get(row) else return
       open_night(tab, row)
-      if tab.is_visible("Clear the log") { tab.click("Clear the log") }
+      clear_log_if_asked(tab)
     }
     :delete(row) => {
       at = model.listed().get(row) else return
@@ -172,7 +172,7 @@ test "each night is just what was done to it, and the example is never among the
   expect my_nights(tab).size == model.listed().size
   for row in 0..model.listed().size {
     open_night(tab, row)
-    if tab.is_visible("Clear the log") { tab.click("Clear the log") }
+    clear_log_if_asked(tab)
     expect shown(tab) == model.logs[model.listed()[row]]
   }
 }
