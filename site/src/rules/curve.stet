@@ -2,16 +2,11 @@
 import ./chart { Star }
 import ./clock { Evening, Instant }
 import ./magnitude { Magnitude }
+import ./marks { Kind }
 import ./night { Night }
 import ./report
 import ./season { Season }
 import ./series { Series }
-
-pub table Kind | label: Str {
-  sure         | "Sure"
-  uncertain    | "Uncertain"
-  limit        | "Fainter than"
-}
 
 // A line of a night's report. The other fields are worked out from `line` once, since there may be
 // thousands to go through.
@@ -32,21 +27,13 @@ pub fn point_of(night_id: Text, evening: Evening, line: Series) -> Point {
   claim result.kind == :limit or (result.kind == :sure) == line.is_sure()
 
   outcome = line.outcome()
-  kind: Kind = if outcome.reading is :limit(_) {
-    :limit
-  } else if line.is_sure() {
-    :sure
-  } else {
-    :uncertain
-  }
-
   Point {
     night_id,
     evening,
     line,
     instant: outcome.instant,
     magnitude: outcome.reading.magnitude(),
-    kind,
+    kind: line.kind(),
   }
 }
 

@@ -2,6 +2,7 @@
 import time { YearMonth }
 import ./curve { Point }
 import ./magnitude { Magnitude }
+import ./marks
 
 // `count` is how many lines are behind the mean. There's no mean if the star was never seen.
 pub data Row { month: YearMonth, mean: Magnitude?, count: Int, is_uncertain: Bool }
@@ -71,5 +72,5 @@ pub fn Row.mean_text(self) -> Text {
   }
 
   mean = @mean else return "Not seen"
-  magnitude.in_tenths(mean) + (if @is_uncertain { ":" } else { "" })
+  marks.write(mean, if @is_uncertain { :uncertain } else { :sure })
 }

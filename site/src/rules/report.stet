@@ -4,6 +4,7 @@ import ./clock { minutes_after_noon }
 import ./dates
 import ./forecast
 import ./magnitude
+import ./marks
 import ./night { Entry, Night, Observation, Zone }
 import ./seam
 import ./series { Series, are_repeats, is_drawn_from, look_at, series_of }
@@ -188,10 +189,7 @@ pub fn magnitude_text(series: Series) -> Text {
       }
   }
 
-  match series.outcome().reading {
-    :estimate(mean) => magnitude.in_tenths(mean) + (if series.is_sure() { "" } else { ":" })
-    :limit(limit) => "<{magnitude.in_tenths(limit)}"
-  }
+  marks.write(series.outcome().reading.magnitude(), series.kind())
 }
 
 fn remarks(series: Series) -> List<Text> {

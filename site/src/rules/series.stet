@@ -2,6 +2,7 @@
 import ./chart { Letter, Star }
 import ./clock { Instant, minutes_after_noon }
 import ./magnitude { Magnitude }
+import ./marks { Kind }
 import ./night { Entry, Night, each_entry_is_there_once }
 import ./seam { agrees_across, gap_across }
 import ./sighting { Reading }
@@ -154,6 +155,12 @@ pub fn Series.agrees(self) -> Bool {
 pub fn Series.gap(self) -> Magnitude { max(mismatch(@readings()), @gap_across) }
 
 pub fn Series.is_sure(self) -> Bool { @gap() <= tolerance }
+
+// A line of limits alone stays a limit, even if another line contradicts it.
+pub fn Series.kind(self) -> Kind {
+  if not @looks.any(look => look.was_seen()) { return :limit }
+  if @is_sure() { :sure } else { :uncertain }
+}
 
 pub fn Series.has_daytime_look(self) -> Bool {
   @looks.any(look => clock.is_daytime(look.entry.seen.time))

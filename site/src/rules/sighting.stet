@@ -2,6 +2,7 @@
 import json { Json }
 import ./chart { Letter, Star }
 import ./magnitude { Magnitude, Steps, interpolate }
+import ./marks
 
 // The neighbors are kept as they were written down, even if the chart says that they're the wrong
 // way round, since that's a mistake for the observer to settle.
@@ -121,6 +122,6 @@ pub fn Reading.magnitude(self) -> Magnitude {
 pub fn Reading.text(self) -> Text {
   match self {
     :estimate(estimate) => "{estimate}"
-    :limit(limit) => "<{magnitude.in_tenths(limit)}"
+    :limit(limit) => marks.write(limit, :limit)
   }
 }

@@ -4,8 +4,9 @@ import widgets/toasts
 import ../logbook
 import ../rules/chart { Star }
 import ../rules/clock
-import ../rules/curve { Frame, Kind, Point, days_nearby }
+import ../rules/curve { Frame, Point, days_nearby }
 import ../rules/magnitude { Magnitude, in_tenths }
+import ../rules/marks { Kind }
 import ../rules/report
 import ../shelf
 import ./month_table { MonthTable }
