@@ -75,7 +75,7 @@ pub fn Night.add(edit self, seen: Observation, now: Instant) {
 }
 
 // Each of these does nothing if the entry has gone, as when another tab removed it. A correction is
-// refused, and gives false, if another entry has that line and is set aside.
+// refused, and gives false, if another entry has that observation and is set aside.
 pub fn Night.correct(edit self, id: Int, seen: Observation) -> Bool {
   claim result == every it in old @entries { it.id == id or it.seen != seen or not it.is_set_aside }
   claim result or identical(self, old self)
@@ -96,7 +96,7 @@ pub fn Night.correct(edit self, id: Int, seen: Observation) -> Bool {
   if @entries.any(it => it.id != id and it.seen == seen and it.is_set_aside) { return false }
   at = @entries.find_where(entry => entry.id == id) else return true
 
-  // The observer has already typed the corrected line, so this one has nothing to add.
+  // The observer has already typed the corrected observation, so this entry has nothing to add.
   if @entries[at].seen != seen and @has(seen) {
     @remove(id)
     return true
@@ -132,7 +132,7 @@ pub fn Night.join(edit self, others: [Entry]) {
   claim every entry in others { @holds(entry) }
   claim every it in @entries { has_copy(old @entries, it) or has_copy(others, it) }
 
-  claim if has_no_line_twice(old @entries) { has_no_line_twice(@entries) }
+  claim if has_nothing_twice(old @entries) { has_nothing_twice(@entries) }
   claim (@evening, @offset, @accepted) == (old @evening, old @offset, old @accepted)
   claim @observer == old @observer
 
@@ -149,12 +149,13 @@ fn Night.take_in(edit self, entry: Entry) {
   if @rank(entry) < @rank(@entries[at]) { @entries[at] = Entry { ..entry, id: @entries[at].id } }
 }
 
-// Of two copies of a line, the one that ranks lower is kept. So a join takes none out of a report.
+// Of two entries for one observation, the one that ranks lower is kept. So a join takes no look out
+// of a report.
 fn Night.rank(self, entry: Entry) -> (Bool, Bool, Instant) {
   (entry.is_set_aside, @is_in_future(entry), entry.typed_at)
 }
 
-// The night has this entry's line, and has it no less fit to report than the entry is.
+// The night has this entry's observation, and has it no less fit to report than the entry is.
 pub spec fn Night.holds(self, entry: Entry) -> Bool {
   any it in @entries {
     it.seen == entry.seen
@@ -171,7 +172,7 @@ pub spec fn has_copy(entries: [Entry], entry: Entry) -> Bool {
   }
 }
 
-spec fn has_no_line_twice(entries: [Entry]) -> Bool {
+spec fn has_nothing_twice(entries: [Entry]) -> Bool {
   every j in 0..entries.size {
     every i in 0..j { entries[i].seen != entries[j].seen }
   }
@@ -192,7 +193,7 @@ spec fn keeps_typing_times(before: Night, after: Night) -> Bool {
 
 pub fn Night.entry(self, id: Int) -> Entry? { @entries.first_where(entry => entry.id == id) }
 
-// A line that's typed twice would pass for a repeat that agrees.
+// An observation that's typed twice would pass for a repeat that agrees.
 pub fn Night.has(self, seen: Observation) -> Bool { @entries.any(entry => entry.seen == seen) }
 
 pub fn Night.instant_of(self, entry: Entry) -> Instant {

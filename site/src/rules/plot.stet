@@ -42,7 +42,7 @@ pub fn y_of(star: Star, brightness: Magnitude) -> F64 {
   14.0 + 68.0 * F64(brightness.units - top) / F64(bottom - top)
 }
 
-// The forecast as the points of a line, which is empty for a star that has none.
+// The forecast as the points of a curve, which is empty for a star that has none.
 pub fn forecast_curve(star: Star, night: Night, span: Span) -> List<(F64, F64)> {
   minutes = List.filled_by((span.to - span.from) / 10 + 1, i => span.from + 10 * i)
   minutes.filter_map(minute => {

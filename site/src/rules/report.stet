@@ -13,7 +13,8 @@ pub const association = "Lamplighters' Variable Star Association"
 
 const headings: List<Text> = ["Star", "Julian date", "UT", "Mag", "N", "Neighbors", "Remarks"]
 
-// The report has a line for each series, in the order of the times that it gives for them.
+// The report has a line for each series, in the order of the times that it gives for them. Outside
+// the notebook, where lines are typed, a "line" always means one of these.
 pub fn lines_of(night: Night) -> List<Series> {
   claim is_permutation(result, series_of(night))
   claim every line in result { is_drawn_from(line, night) and are_repeats(line) }

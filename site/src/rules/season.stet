@@ -127,7 +127,7 @@ pub fn Season.join(edit self) {
   claim if @is_example() { identical(self, before) }
   claim @open_log().night.observer == before.open_log().night.observer
 
-  // Each other night is either left just as it was, or has all of its lines in the open one.
+  // Each other night is either left just as it was, or has all of its entries in the open one.
   claim every id, log in before.kept {
     if is_joined(before, id) {
       not @kept.has(id) and every entry in log.night.entries { @open_log().night.holds(entry) }

@@ -12,12 +12,12 @@ import ./composer
 
 // The table sorts by these fields. The time's column has the instant, so that it sorts in true
 // order.
-data Line { id: Int, instant: Int, star: Text, standing: Standing }
-Line is fields.Fields
+data Row { id: Int, instant: Int, star: Text, standing: Standing }
+Row is fields.Fields
 
-fn lines_of(night: Night) -> List<Line> {
+fn rows_of(night: Night) -> List<Row> {
   all_series = series_of(night)
-  night.in_order().map(entry => Line {
+  night.in_order().map(entry => Row {
     id: entry.id,
     instant: night.instant_of(entry),
     star: entry.seen.star.title,
@@ -41,8 +41,8 @@ pub view LogTable() {
     data_table.column("standing", "Check"),
     data_table.actions_column("Actions", width: 132),
   ]
-  live lines = lines_of(logbook.current)
-  live table = data_table.table(@lines, line => "{line.id}", @columns, default_sort: "instant")
+  live rows = rows_of(logbook.current)
+  live table = data_table.table(@rows, row => "{row.id}", @columns, default_sort: "instant")
 
   <section class="panel" id="log" tabindex="-1" aria-labelledby="log-title">
     <header><h2 id="log-title">"Log"</h2></header>
@@ -51,9 +51,9 @@ pub view LogTable() {
       label="Entries"
       empty="Nothing is logged yet. Add what you saw, in any order."
     >
-      view cell(line, field) {
-        entry = logbook.current.entry(line.id) else return
-        <Cell entry={entry} standing={line.standing} field={field}/>
+      view cell(row, field) {
+        entry = logbook.current.entry(row.id) else return
+        <Cell entry={entry} standing={row.standing} field={field}/>
       }
     </data_table.Table>
     if @table.page_count > 1 { <data_table.Footer table={@table}/> }

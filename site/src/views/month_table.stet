@@ -4,8 +4,8 @@ import extra/data_table
 import ../rules/curve { Point }
 import ../rules/months
 
-data Line { month: Text, mean: Text, count: Int }
-Line is fields.Fields
+data RowText { month: Text, mean: Text, count: Int }
+RowText is fields.Fields
 
 pub view MonthTable(points: [Point]) {
   live columns = [
@@ -13,12 +13,12 @@ pub view MonthTable(points: [Point]) {
     data_table.column("mean", "Mean", sortable: false, numeric: true, cell_class: "mean"),
     data_table.column("count", "Lines", sortable: false, cell_class: "count"),
   ]
-  live lines = months.rows_of(points)
-    .map(row => Line { month: row.name(), mean: row.mean_text(), count: row.count })
+  live rows = months.rows_of(points)
+    .map(row => RowText { month: row.name(), mean: row.mean_text(), count: row.count })
 
   // The months are there to be compared, so they're all on one page.
-  live query = data_table.Query { page_size: @lines.size }
-  live table = data_table.table(@lines, line => line.month, @columns, @query)
+  live query = data_table.Query { page_size: @rows.size }
+  live table = data_table.table(@rows, row => row.month, @columns, @query)
 
   <div id="months">
     <h3>"By month"</h3>

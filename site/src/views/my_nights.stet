@@ -9,8 +9,8 @@ import ../rules/clock
 import ../rules/night { Night }
 import ../shelf
 
-data Line { id: Text }
-Line is fields.Fields
+data Row { id: Text }
+Row is fields.Fields
 
 // Gives false if the observer would rather stay in the example.
 pub fn may_leave_example(question: Str) -> Bool {
@@ -38,8 +38,8 @@ pub view MyNights(on.close) {
     data_table.column("checks", "Open checks", numeric: true, has_data: false),
     data_table.actions_column("Actions"),
   ]
-  live lines = shelf.season.listed().map(id => Line { id })
-  live table = data_table.table(@lines, line => line.id, @columns)
+  live rows = shelf.season.listed().map(id => Row { id })
+  live table = data_table.table(@rows, row => row.id, @columns)
 
   action open(id: Text) {
     skip if running
@@ -64,9 +64,9 @@ pub view MyNights(on.close) {
       label="Nights"
       empty="No nights are kept yet. Each of your own is kept from its first entry."
     >
-      view cell(line, field) {
-        log = shelf.season.kept.get(line.id) else return
-        <Cell id={line.id} night={log.night} field={field} on.open={open(line.id)}/>
+      view cell(row, field) {
+        log = shelf.season.kept.get(row.id) else return
+        <Cell id={row.id} night={log.night} field={field} on.open={open(row.id)}/>
       }
     </data_table.Table>
     if @table.page_count > 1 { <data_table.Footer table={@table} class="pages"/> }
