@@ -49,22 +49,6 @@ pub fn julian_date(instant: Instant) -> JulianDate {
 // How far into the night a time is, as the claims about order count it.
 pub spec fn minutes_after_noon(clock: ClockTime) -> Int { (clock + 12 * 60) % (24 * 60) }
 
-// Whichever minute the night starts at, and however long after it the second look comes.
-pub proof fn later_looks_get_later_dates(
-  evening: Evening,
-  offset: Offset,
-  first: ClockTime,
-  minutes_later: Int,
-) {
-  require minutes_later > 0
-  require (first + noon) % minutes_a_day + minutes_later < minutes_a_day
-
-  spec before = instant_of(evening, first, offset)
-  spec after = instant_of(evening, (first + minutes_later) % minutes_a_day, offset)
-  claim after - before == minutes_later
-  claim julian_date(before) < julian_date(after)
-}
-
 pub fn instant_at(moment: Moment) -> Instant {
   Instant.of(moment.ms().floor_div(60_000))
     else panic("this device's clock is thousands of years out")

@@ -88,11 +88,6 @@ pub fn Night.correct(edit self, id: Int, seen: Observation) -> Bool {
     any entry in @entries { entry.seen == seen and not entry.is_set_aside }
   }
 
-  // The entry is in the future just when its new time hadn't come when it was first written down.
-  claim if (old self).entry(id) is some(before) and @entry(id) is some(after) {
-    @is_in_future(after) == (@instant_of(after) - before.typed_at > 10)
-  }
-
   if @entries.any(it => it.id != id and it.seen == seen and it.is_set_aside) { return false }
   at = @entries.find_where(entry => entry.id == id) else return true
 

@@ -32,7 +32,7 @@ pub fn look_at(night: Night, entry: Entry) -> Look? {
 }
 
 // Of two entries, the one that came later in the night has the later Julian date, whichever side of
-// midnight each is on.
+// midnight each is on. `the_report_keeps_true_order` says so of the lines that they go into.
 pub proof fn looks_keep_their_true_order(night: Night, earlier: Entry, later: Entry) {
   spec gap = minutes_after_noon(later.seen.time) - minutes_after_noon(earlier.seen.time)
 
@@ -285,7 +285,9 @@ pub proof fn a_limit_never_enters_an_average(looks: [Look]) {
   claim outcome_of(looks) == outcome_of(looks.filter(look => look.reading is :estimate(_)))
 }
 
-// Rounding can't take an average past neighbors that all of its estimates lie between.
+// Rounding can't take an average past neighbors that all of its estimates lie between. The report's
+// rule is carried by `a_line_stays_between_its_neighbors`. This adds any other average, such as a
+// month's, and closer neighbors than the ones that were used.
 pub proof fn an_average_stays_between_its_neighbors(
   estimates: [Magnitude],
   star: Star,
