@@ -1,5 +1,7 @@
-import test_tabs { css, open_tab }
-import ./views/helpers { correct_time, findings, log_limit, open_in, open_new_night, report_of }
+import test_tabs { css, open_tab, wait }
+import ./views/helpers {
+  correct_time, findings, log_limit, log_lines, open_in, open_new_night, report_of, set_evening,
+}
 
 with test_tabs
 
@@ -12,6 +14,31 @@ test "a first visit shows the example, and a new night is last night on the devi
   expect tab.texts(css("h1")) == ["28 February – 1 March 2027"]
   expect tab.value("Your clock") == "330" and tab.value("Evening of") == "2027-02-28"
   expect tab.is_disabled("Download") and tab.is_disabled("Copy")
+}
+
+test "the night in README.md gives the report that's shown there, on any day and in any zone" {
+  tab = open_in(each("UTC", "Europe/Paris", "Pacific/Auckland", "America/Los_Angeles"))
+  wait(each(0, 130, 4000) * 24h)
+  tab.click("New night")
+  set_evening(tab, "2026-11-20")
+  tab.type("Your clock", "UTC+1")
+  tab.type("Observer", "Ada")
+  log_lines(tab, ["R Luc 23:50 C(4)V(5)D", "R Luc 00:10 B(3)V(1)D", "SS Ard 1:30 am <E"])
+  expect findings(tab) == ["Is the date right?"]
+  tab.click("The date is right")
+  expect findings(tab).is_empty()
+  expect report_of(tab) == """
+    LAMPLIGHTERS' VARIABLE STAR ASSOCIATION
+    Observer  Ada
+    Night     20–21 November 2026, clock on UTC+1
+
+    Star    Julian date   UT                Mag    N  Neighbors  Remarks
+    R Luc   2461365.4583  2026-11-20 23:00  9.3    2  BCD
+    SS Ard  2461365.5208  2026-11-21 00:30  <12.8  1  E          not seen
+
+    < fainter than    : uncertain    N looks behind the figure
+
+    """
 }
 
 test "mending the example's three mistakes gives a clean report" {
